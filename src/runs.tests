@@ -1,14 +1,8 @@
+import ./helpers { line_of }
+
 const three_to_four = Bounds { least: 3, most: 4 }
 
-fn accepts(line: Str) -> Bool {
-  squares = line.bytes.map(mark => match mark {
-    '#' => Square.picture
-    '?' => Square.clue
-    else => Square.letter
-  })
-
-  is_legal_line(squares, three_to_four)
-}
+fn accepts(line: Str) -> Bool { is_legal_line(line_of(line), three_to_four) }
 
 test "a word needs a clue square directly before it" {
   expect accepts("?___") and accepts("#?___?____#")
