@@ -1,0 +1,155 @@
+// A slow and plain model, which lists every layout. It's written from the rules in README.md, works
+// on text, and calls none of the program's code.
+import random
+
+// `marks` has a text for each row. A limit of 99 is left out of the puzzle's file.
+pub data Case {
+  marks: List<Text>,
+  shortest: Int = 2,
+  longest: Int = 99,
+  fewest_clues: Int = 0,
+  most_clues: Int = 99,
+  most_singles: Int = 99,
+  allows_empty_clues: Bool = false,
+}
+
+pub data Found { rows: List<Text>, clues: Int, singles: Int }
+
+type Cell = (Int, Int)
+
+// `before` is the cell before the first letter, and `after` is the one after the last.
+type Word { cells: List<Cell>, before: Cell, after: Cell }
+
+pub fn Case.file(self) -> Text {
+  var lines = copy @marks
+  lines.push("length {@shortest}..{limit_text(@longest)}")
+  lines.push("clues {@fewest_clues}..{limit_text(@most_clues)}")
+  if @most_singles != 99 { lines.push("max-singles {@most_singles}") }
+  if @allows_empty_clues { lines.push("empty-clues allowed") }
+  lines.join("\n")
+}
+
+fn limit_text(limit: Int) -> Text {
+  if limit == 99 { "" } else { "{limit}" }
+}
+
+pub fn Case.layouts(self) -> List<Found> {
+  var starts: List<List<Text>> = [[]]
+  for marks in @marks {
+    rows = fillings(marks).filter(row => @may_become_legal([row]))
+    starts = starts
+      .flat_map(start => rows.map(row => start + [row]))
+      .filter(start => @may_become_legal(start))
+  }
+
+  starts.filter_map(rows => @judge(rows))
+}
+
+fn fillings(marks: Str) -> List<Text> {
+  (before, some(after)) = marks.cut('.') else return [marks]
+  fillings("{before}?{after}") + fillings("{before}_{after}")
+}
+
+// Whether the words in a layout's first rows are legal, given that those down may still grow.
+fn Case.may_become_legal(self, rows: [Text]) -> Bool {
+  found = words(rows)
+  found.all(word => {
+    symbol_at(rows, word.before) == '?'
+      and word.cells.size <= @longest
+      and (word.cells.size >= @shortest or word.after.0 == rows.size)
+  }) and cells_with(rows[..rows.size - 1], '_').all(cell => found.any(word => word.cells.has(cell)))
+}
+
+fn Case.judge(self, rows: [Text]) -> Found? {
+  found = words(rows)
+  clues = cells_with(rows, '?')
+  uses = cells_with(rows, '_').map(cell => found.count(word => word.cells.has(cell)))
+  singles = uses.count(count => count == 1)
+  is_legal = found.all(word => clues.has(word.before) and @shortest <= word.cells.size <= @longest)
+    and not uses.has(0)
+    and (@allows_empty_clues or clues.all(clue => found.any(word => word.before == clue)))
+    and @fewest_clues <= clues.size <= @most_clues
+    and singles <= @most_singles
+
+  if is_legal { Found { rows, clues: clues.size, singles } } else { none }
+}
+
+fn symbol_at(rows: [Text], cell: Cell) -> u8? { (try rows.get(cell.0)).get(cell.1) }
+
+fn cells_with(rows: [Text], symbol: u8) -> List<Cell> {
+  var cells = List<Cell>()
+  for y, row in rows {
+    for x, found in row.bytes {
+      if found == symbol { cells.push((y, x)) }
+    }
+  }
+
+  cells
+}
+
+fn words(rows: [Text]) -> List<Word> {
+  var found = List<Word>()
+  for first in cells_with(rows, '_') {
+    for (dy, dx) in [(0, 1), (1, 0)] {
+      var word = Word { cells: [], before: (first.0 - dy, first.1 - dx), after: first }
+      if symbol_at(rows, word.before) == '_' { continue }
+      while symbol_at(rows, word.after) == '_' {
+        word.cells.push(word.after)
+        word.after = (word.after.0 + dy, word.after.1 + dx)
+      }
+
+      if word.cells.size >= 2 { found.push(word) }
+    }
+  }
+
+  found
+}
+
+// Makes a small puzzle. Most grids with scattered marks have no layout, so it usually draws again
+// until there are several. The limits are close to one layout's totals, so that they rule out some
+// layouts and not others.
+pub fn random_case(seed: Int) -> Case {
+  var rng = random.new(seed)
+  var case = random_grid(edit rng), found = case.layouts()
+  while found.size < 3 and rng.chance(0.97) {
+    case = random_grid(edit rng)
+    found = case.layouts()
+  }
+
+  typical = rng.choice(found) else return case
+  if rng.chance(0.5) {
+    case.most_singles = max(typical.singles + rng.between(-1, 2), 0)
+  }
+
+  if rng.chance(0.3) { case.fewest_clues = max(typical.clues - rng.below(2), 0) }
+  if rng.chance(0.3) { case.most_clues = typical.clues + rng.below(2) }
+  case
+}
+
+fn random_grid(edit rng: random.Rng) -> Case {
+  width = rng.between(1, 8)
+  height = rng.between(3, 25 / max(width, 3))
+  symbols = ".".repeat(30) + "###?_"
+  var case = Case { marks: List.filled(height, ""), shortest: [1, 2, 2, 3, 3, 4][rng.below(6)] }
+  for edit row in case.marks {
+    for _ in 0..width { row.push(symbols[rng.below(symbols.size)]) }
+  }
+
+  if rng.chance(0.5) { case.marks[0] = "#" + case.marks[0][1..] }
+  if rng.chance(0.5) { case.longest = case.shortest + rng.below(4) }
+
+  // With empty clue squares, a larger grid has too many layouts to list.
+  case.allows_empty_clues = width * height <= 16 and rng.chance(0.2)
+  case
+}
+
+test "the model finds the layouts of a strip that was worked out by hand" {
+  expect Case { marks: ["......."] }.layouts().map(found => found.rows[0])
+    == ["?__?___", "?___?__", "?______"]
+}
+
+test "many random cases have several layouts, and some have none" {
+  set_time_limit(120s)
+  counts = List.filled_by(100, seed => random_case(seed).layouts().size)
+  expect counts.count(count => count >= 3) >= 30 and counts.has(0)
+}
