@@ -66,6 +66,10 @@ pub fn Diagram.step_count(self) -> Size { @layers.size }
 
 pub fn Diagram.stop(self, step: Int) -> read Stop { @layers[step].stop }
 
+// Numbers the points at this step, by their node and their clue squares. A move can only lead to
+// one of these.
+pub fn Diagram.points(self, step: Int) -> read SpanIndex { @outlooks[step].index }
+
 // Returns the move that makes the stop's choice with this index, or none if no path can finish that
 // way. The caller knows its singles so far, so it has to apply the limit on those.
 pub fn Diagram.move(self, from: Point, choice: Int) -> Move? {

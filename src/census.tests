@@ -1,0 +1,77 @@
+import ./helpers { line_of, puzzle_of }
+import ./model { Case, Found }
+
+fn census_of(text: Str) -> Census { Census.of(Diagram(puzzle_of(text))) }
+
+fn expected_census(layouts: [Found]) -> Census {
+  var expected = Census { by_clues: [], agreed: Map() }
+  for clues in 0..99 {
+    count = layouts.count(found => found.clues == clues)
+    if count > 0 {
+      expected.by_clues.push(Subtotal { clues, layouts: Nat.from_u64(u64(count)) })
+    }
+  }
+
+  first = layouts.first() else return expected
+  for row, text in first.rows {
+    for column, square in line_of(text) {
+      if square is not :picture and layouts.all(found => found.rows[row][column] == text[column]) {
+        expected.agreed[Position { row, column }] = square
+      }
+    }
+  }
+
+  expected
+}
+
+test "the totals and the agreed squares are the model's" (seed: Int) {
+  case = model.random_case(seed)
+  expect census_of(case.file()) == expected_census(case.layouts())
+}
+
+test "they're the model's under every combination of limits" {
+  set_time_limit(120s)
+  open = Case { marks: ["##....", "##....", "......", "......", "......", "......"] }
+  layouts = open.layouts()
+  expect layouts.size > 20
+
+  for fewest_clues in 8..14 {
+    for most_clues in fewest_clues..14 {
+      for most_singles in 0..12 {
+        kept = layouts.filter(found => {
+          fewest_clues <= found.clues <= most_clues and found.singles <= most_singles
+        })
+
+        limited = Case { ..open, fewest_clues, most_clues, most_singles }
+        expect census_of(limited.file()) == expected_census(kept)
+      }
+    }
+  }
+}
+
+// A strip is cut into pieces of three or more squares, so a(n) = a(n - 1) + a(n - 3).
+test "a long strip's count is exact, far beyond 64 bits" {
+  var counts = [1, 0, 0].map(count => Nat.from_u64(u64(count)))
+  for size in 3..=400 { counts.push(counts[size - 1].add(counts[size - 3])) }
+
+  expect counts[400].bit_length() > 192
+  limit = each("", "max-singles 400", "max-singles 72057594037927935")
+  expect census_of("{limit}|{".".repeat(400)}").total() == counts[400]
+}
+
+test "in a grid too large for the model, a square is agreed just if its other choice has no layout" {
+  set_time_limit(120s)
+  limits = "length 2..6|clues 13..14|max-singles 6|"
+  marks = "##....|##....|......|......|......|......|......|......"
+  whole = census_of(limits + marks)
+  expect 0 < whole.agreed.size < 40
+
+  for at, mark in marks.bytes {
+    if mark != '.' { continue }
+    with_clue = census_of("{limits}{marks[..at]}?{marks[at + 1..]}").total()
+    with_letter = census_of("{limits}{marks[..at]}_{marks[at + 1..]}").total()
+    agreed = whole.agreed.get(Position { row: at / 7, column: at % 7 })
+    expect with_clue.add(with_letter) == whole.total()
+    expect (agreed == :clue) == with_letter.is_zero() and (agreed == :letter) == with_clue.is_zero()
+  }
+}
