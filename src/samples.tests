@@ -1,0 +1,25 @@
+import ./helpers { layout_of, puzzle_of }
+import ./model
+
+fn samples_of(text: Str, count: Size) -> List<Layout> {
+  sampled = puzzle_of(text)
+  best_layouts(sampled, Diagram(sampled), count)
+}
+
+test "enough samples are all of the model's layouts, once each and best first" (seed: Int) {
+  case = model.random_case(seed)
+  expected = case.layouts()
+  offered = samples_of(case.file(), expected.size + 1)
+  expect offered.map(sample => sample.singles()) == expected.map(found => found.singles).sorted()
+  expect Set.of(offered) == Set.of(expected.map(found => layout_of(found.rows.join("|"))))
+}
+
+test "fewer samples are the first of more" {
+  text = "#....|.....|.....|.....|.....|....."
+  count = each(0, 1, 5)
+  expect samples_of(text, count) == samples_of(text, 20)[..count]
+}
+
+test "every sample keeps a fixed answer as a whole word" {
+  expect samples_of("across 1 5 SOL|..........", 9) == [layout_of("?__?___?__")]
+}
