@@ -50,14 +50,16 @@ fn fillings(marks: Str) -> List<Text> {
   fillings("{before}?{after}") + fillings("{before}_{after}")
 }
 
-// Whether the words in a layout's first rows are legal, given that those down may still grow.
+// Whether a layout's first rows are legal so far. Words down may still grow or begin, so the last
+// row's letters and the last two rows' clue squares don't need a word yet.
 fn Case.may_become_legal(self, rows: [Text]) -> Bool {
   found = words(rows)
-  found.all(word => {
-    symbol_at(rows, word.before) == '?'
-      and word.cells.size <= @longest
-      and (word.cells.size >= @shortest or word.after.0 == rows.size)
-  }) and cells_with(rows[..rows.size - 1], '_').all(cell => found.any(word => word.cells.has(cell)))
+  letters = cells_with(rows[..rows.size - 1], '_')
+  clues = cells_with(rows[..max(rows.size - 2, 0)], '?')
+  found.all(word => symbol_at(rows, word.before) == '?' and word.cells.size <= @longest)
+    and found.all(word => word.cells.size >= @shortest or word.after.0 == rows.size)
+    and letters.all(letter => found.any(word => word.cells.has(letter)))
+    and (@allows_empty_clues or clues.all(clue => found.any(word => word.before == clue)))
 }
 
 fn Case.judge(self, rows: [Text]) -> Found? {
