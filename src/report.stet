@@ -1,0 +1,104 @@
+// The text that the constructor reads.
+import unicode
+import ./census { Census }
+import ./grid { Position, Square }
+import ./layout { Layout }
+import ./puzzle { Mark, Puzzle }
+
+pub fn text(puzzle: Puzzle, census: Census, samples: [Layout]) -> Text {
+  if census.by_clues.is_empty() { return no_layout_text(puzzle) }
+
+  var sections = [
+    "Legal layouts: {census.total().decimal().with_commas()}\n",
+    forced_section(puzzle, census),
+    totals_section(census),
+  ] + List.filled_by(samples.size, index => sample_section(puzzle, samples[index], index + 1))
+
+  sections.push(key)
+  sections.join("\n")
+}
+
+const key = """
+  # picture  _ letter  ? clue square  [ ] forced  . undecided
+  > clue across  v clue down  + both clues
+
+  """
+
+fn no_layout_text(puzzle: Puzzle) -> Text {
+  var lines = "Legal layouts: 0\n"
+  for answer in puzzle.answers {
+    if puzzle.limits.word_length.allows(answer.letters.size) { continue }
+    word = answer.letters.map(letter => "{letter}").join("")
+    lines.add("{word} has {answer.letters.size} letters, which isn't an allowed length.\n")
+  }
+
+  lines
+}
+
+fn forced_section(puzzle: Puzzle, census: Census) -> Text {
+  open = puzzle.marks.positions().filter(at => puzzle.mark(at) is :open)
+  forced = open.count(at => census.agreed.has(at))
+  "Forced squares: {forced} of {open.size} open\n"
+    + drawing(puzzle, at => forced_cell(puzzle.mark(at), census.agreed.get(at)))
+}
+
+fn forced_cell(mark: Mark, agreed: Square?) -> Text {
+  match (mark, agreed) {
+    (:open, some(:clue)) => "[?]"
+    (:open, some(:letter)) => "[_]"
+    else => "{mark.symbol}"
+  }
+}
+
+fn totals_section(census: Census) -> Text {
+  var rows: List<List<Text>> = [["Clue squares", "Layouts"]]
+  for subtotal in census.by_clues {
+    rows.push(["{subtotal.clues}", subtotal.layouts.decimal().with_commas()])
+  }
+
+  unicode.format_table(rows, [:right, :right])
+}
+
+fn sample_section(puzzle: Puzzle, sample: Layout, number: Int) -> Text {
+  clues = sample.clues().with_noun("clue square", "clue squares")
+  singles = sample.singles().with_noun("letter", "letters")
+  "Sample {number}: {clues}, {singles} in only one word\n"
+    + drawing(puzzle, at => sample_cell(sample, at))
+}
+
+fn sample_cell(sample: Layout, at: Position) -> Text {
+  match sample.squares.rows[at.row][at.column] {
+    :picture => "#"
+    :letter => "_"
+    :clue => arrow(sample.introduces(at, :across), sample.introduces(at, :down))
+  }
+}
+
+table arrow(across: Bool, down: Bool) -> Str {
+  true  | true  => "+"
+  true  | false => ">"
+  false | true  => "v"
+  false | false => "?"
+}
+
+// Draws the grid with its rows and columns numbered, and the fixed answers written in.
+fn drawing(puzzle: Puzzle, cell_at: fn(Position) -> Text) -> Text {
+  var lines = drawn_row(puzzle, "", List.filled_by(puzzle.marks.width, column => "{column + 1}"))
+  for row in 0..puzzle.marks.height() {
+    cells = List.filled_by(puzzle.marks.width, column => {
+      at = Position { row, column }
+      if puzzle.letters.get(at) is some(letter) { "{letter}" } else { cell_at(at) }
+    })
+
+    lines.add(drawn_row(puzzle, "{row + 1}", cells))
+  }
+
+  lines
+}
+
+fn drawn_row(puzzle: Puzzle, label: Str, cells: [Text]) -> Text {
+  label_width = "{puzzle.marks.height()}".size
+  cell_width = max(3, "{puzzle.marks.width}".size + 1)
+  squares = cells.map(cell => unicode.center(cell, cell_width)).join("")
+  "{label.pad_start(label_width)} {squares.trim_end()}\n"
+}

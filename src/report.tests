@@ -1,0 +1,47 @@
+import ./diagram { Diagram }
+import ./helpers { puzzle_of }
+import ./samples { best_layouts }
+
+fn report_on(written: Str) -> Text {
+  given = puzzle_of(written)
+  swept = Diagram(given)
+  text(given, Census.of(swept), best_layouts(given, swept, 1))
+}
+
+test "a report has the total, the forced squares, the subtotals and the samples" {
+  expect report_on(".......") == """
+    Legal layouts: 3
+
+    Forced squares: 5 of 7 open
+       1  2  3  4  5  6  7
+    1 [?][_][_] .  . [_][_]
+
+    Clue squares  Layouts
+               1        1
+               2        2
+
+    Sample 1: 2 clue squares, 5 letters in only one word
+       1  2  3  4  5  6  7
+    1  >  _  _  >  _  _  _
+
+    # picture  _ letter  ? clue square  [ ] forced  . undecided
+    > clue across  v clue down  + both clues
+
+    """
+}
+
+test "fixed answers are written in, and what the constructor fixed isn't called forced" {
+  shown = report_on("across 2 2 ås|#..|...|...")
+  expect shown.contains("5 of 5 open\n   1  2  3\n1  # [?][?]\n2  ?  Å  S\n3 [?][_][_]\n")
+  expect shown.contains("1  #  v  v\n2  >  Å  S\n3  >  _  _\n")
+}
+
+test "a clue square may hold two clues, or if that's allowed none" {
+  expect report_on("empty-clues allowed|?__|_#?|_##").contains("1  +  _  _\n2  _  #  ?\n")
+}
+
+test "with no layout nothing is forced, and an answer of the wrong length is named" {
+  expect report_on("..") == "Legal layouts: 0\n"
+  expect report_on("length 4..|across 1 2 SOL|....")
+    == "Legal layouts: 0\nSOL has 3 letters, which isn't an allowed length.\n"
+}
