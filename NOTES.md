@@ -1,8 +1,10 @@
 # Notes
 
 ## Open questions
-- **May a clue square introduce no word?** SPEC.md says that clues sit before the words that they
-  introduce, so by default it may not. `empty-clues allowed` in a puzzle gives the other reading.
+- **May a clue square introduce no word?** SPEC.md doesn't say. By default only a corner may, which is
+  a square with the edge or the picture both above it and to its left. No word can reach it, and
+  without this exception most grids have no layout. `empty-clues anywhere` in a puzzle gives the
+  loosest reading. Either way, an empty clue square counts as a clue square.
 - **May a word begin at the grid's edge, or right after the picture?** It may not, since its clue has
   to be directly before it. There are no bent arrows, and no clues are printed on the picture.
 - **Forced by what?** A square is forced by the picture, the fixed answers and the limits together.

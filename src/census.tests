@@ -49,14 +49,15 @@ test "they're the model's under every combination of limits" {
   }
 }
 
-// A strip is cut into pieces of three or more squares, so a(n) = a(n - 1) + a(n - 3).
+// A strip is cut into pieces of three or more squares, so a(n) = a(n - 1) + a(n - 3). Its first
+// square is a corner, which may be left out of the pieces.
 test "a long strip's count is exact, far beyond 64 bits" {
   var counts = [1, 0, 0].map(count => Nat.from_u64(u64(count)))
   for size in 3..=400 { counts.push(counts[size - 1].add(counts[size - 3])) }
 
   expect counts[400].bit_length() > 192
   limit = each("", "max-singles 400", "max-singles 72057594037927935")
-  expect census_of("{limit}|{".".repeat(400)}").total() == counts[400]
+  expect census_of("{limit}|{".".repeat(400)}").total() == counts[400].add(counts[399])
 }
 
 test "in a grid too large for the model, a square is agreed just if its other choice has no layout" {

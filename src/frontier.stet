@@ -1,52 +1,59 @@
 // All that the sweep has to remember about the squares behind it. Two unfinished layouts with the
 // same frontier can be finished in the same ways, apart from the limits on their totals.
+import ./bounds { Bounds }
 import ./grid { Square }
 import ./puzzle { Limits }
 import ./route { Stop }
 import ./runs { Run }
 
-// `owes_word` means that the run's clue square or its one letter has no word across, so the run has
-// to become a word.
-type Column { run: Run = Run {}, owes_word: Bool = false }
+// A row or a column, as far as it has been swept. `owes_word` means that a square has no word
+// unless this run becomes one. In a row that's the run's clue square, and the debt can still pass
+// to its column. In a column it's the clue square or the first letter, and the debt has to be paid.
+type Line { run: Run = Run {}, owes_word: Bool = false }
 
-pub type Frontier { across: Run = Run {}, columns: List<Column> }
+pub type Frontier { row: Line = Line {}, columns: List<Line> }
 
 // Returns the frontier before the first of these stops.
 pub fn Frontier.new(stops: [Stop]) -> Frontier {
-  Frontier { columns: List.filled(stops[stops.size - 1].column + 1, Column {}) }
+  Frontier { columns: List.filled(stops[stops.size - 1].column + 1, Line {}) }
 }
 
 // Moves past one square, and returns how many letters that has shown to be singles. Returns none if
 // the square breaks a rule, and the frontier is then of no further use.
 pub fn Frontier.place(edit self, square: Square, stop: Stop, limits: Limits) -> u8? {
+  lengths = limits.word_length
+  column = @columns[stop.column]
   if square is :letter {
-    @across = try @across.with_letter(limits.word_length, stop.room_across)
-    edit column = @columns[stop.column]
-    column.run = try column.run.with_letter(limits.word_length, stop.room_down)
-    if column.run.is_word() { column.owes_word = false }
+    @row = try @row.with_letter(lengths, stop.room_across)
+    @columns[stop.column] = try column.with_letter(lengths, stop.room_down)
     return 0
   }
 
-  down = @columns[stop.column]
-  if down.owes_word or not down.run.may_end(limits.word_length) { return none }
-  if not @end_across(stop.column, limits) { return none }
+  if column.owes_word or not column.run.may_end(lengths) or not @row.run.may_end(lengths) {
+    return none
+  }
+
+  if not @pass_debts_down(stop.column) { return none }
 
   // Every letter is in some word, so a single is a letter that's alone in one direction.
-  singles = u8(@across.length == 1) + u8(down.run.length == 1)
-  @across = Run { has_clue: square is :clue }
-  @columns[stop.column] = Column { run: @across }
+  singles = u8(@row.run.length == 1) + u8(column.run.length == 1)
+  run = Run { has_clue: square is :clue }
+  @row = Line { run, owes_word: run.has_clue and not stop.may_be_empty }
+  @columns[stop.column] = Line { run }
   singles
 }
 
-// Ends the row's run before column `end`. If it isn't a word, its clue square and its letter are
-// left to the words down. Returns false if that breaks a rule.
-fn Frontier.end_across(edit self, end: Size, limits: Limits) -> Bool {
-  if @across.is_word() { return @across.may_end(limits.word_length) }
+fn Line.with_letter(self, lengths: Bounds, room: Size) -> Line? {
+  run = try @run.with_letter(lengths, room)
+  Line { run, owes_word: @owes_word and not run.is_word() }
+}
 
-  start = end - @across.length
-  if @across.has_clue and not limits.allows_empty_clues { @columns[start - 1].owes_word = true }
-  if @across.length == 0 or @columns[start].run.is_word() { return true }
+// The row's run ends before column `end`. If it isn't a word, its clue square and its letter are
+// left to the words down. Returns false if the letter can't have one.
+fn Frontier.pass_debts_down(edit self, end: Size) -> Bool {
+  if @row.owes_word { @columns[end - @row.run.length - 1].owes_word = true }
+  if @row.run.length != 1 or @columns[end - 1].run.is_word() { return true }
 
-  @columns[start].owes_word = true
-  @columns[start].run.has_clue
+  @columns[end - 1].owes_word = true
+  @columns[end - 1].run.has_clue
 }

@@ -13,8 +13,8 @@ fn swept_singles(layout: Layout, puzzle: Puzzle, stops: [Stop]) -> Int? {
 }
 
 test "a frontier accepts exactly the legal layouts of a small grid, and finds their singles" {
-  marks = each("#...|....|....", "#..|...|...|...", "...|.#.|...|...", "........")
-  limits = each("", "length 3", "length 2", "empty-clues allowed")
+  marks = each("#...|....|....", "#..|...|...|...", "...|.#.|...|...", "........", ".#..|....|....")
+  limits = each("", "length 3", "length 2", "empty-clues anywhere")
   small = puzzle_of("{limits}|{marks}")
   stops = route.plan(small)
 

@@ -33,6 +33,7 @@ pub fn Layout.is_legal(self, puzzle: Puzzle) -> Bool {
   @matches_marks(puzzle)
     and @has_legal_words(puzzle)
     and @has_no_stray_letter()
+    and @has_no_stray_clue(puzzle)
     and puzzle.answers.all(answer => @has_answer(answer))
     and @is_within(puzzle.limits)
 }
@@ -73,16 +74,14 @@ fn Layout.has_answer(self, answer: Answer) -> Bool {
   every index in -1..=size { @has_letter(answer.position(index)) == (0 <= index < size) }
 }
 
-fn Layout.has_empty_clue(self) -> Bool {
-  @squares.positions().any(at => {
-    @squares.get(at) == :clue and not @introduces(at, :across) and not @introduces(at, :down)
+fn Layout.has_no_stray_clue(self, puzzle: Puzzle) -> Bool {
+  @squares.positions().filter(at => @squares.get(at) == :clue).all(at => {
+    @introduces(at, :across) or @introduces(at, :down) or puzzle.may_be_empty(at)
   })
 }
 
 fn Layout.is_within(self, limits: Limits) -> Bool {
-  limits.clues.allows(@clues())
-    and limits.allows_singles(@singles())
-    and (limits.allows_empty_clues or not @has_empty_clue())
+  limits.clues.allows(@clues()) and limits.allows_singles(@singles())
 }
 
 // What SPEC.md promises of an offered layout.

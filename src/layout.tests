@@ -18,7 +18,13 @@ test "each letter needs a word" { expect not fits("?__#_", "...#.") }
 
 test "a clue square needs a word, unless the puzzle says otherwise" {
   expect not fits("?__?", "....")
-  expect fits("?__?", "empty-clues allowed|....")
+  expect fits("?__?", "empty-clues anywhere|....")
+}
+
+test "a clue square may be empty in a corner of the grid or the picture" {
+  expect fits("???|?__|?__", "...|...|...")
+  expect fits("####|#???|#?__|#?__", "####|#...|#...|#...")
+  expect not fits("????|??__|??__", "....|....|....")
 }
 
 test "the picture and the marked squares stay where they are" {

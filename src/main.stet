@@ -16,11 +16,13 @@ import ./samples
 // The puzzle comes from FILE or standard input. It has a line for each row of the grid, where
 // . is open, # is the picture, ? is a clue square and _ is a letter. Its other lines are optional:
 //
-//   across 5 2 SOL       a fixed answer whose first letter is in row 5, column 2 (or down)
-//   length 3..7          the lengths that a word may have
-//   clues ..20           the number of clue squares
-//   max-singles 8        the most letters that may be in only one word
-//   empty-clues allowed  a clue square doesn't have to introduce a word
+// across 5 2 SOL        a fixed answer whose first letter is in row 5, column 2 (or down)
+// length 3..7           the lengths that a word may have
+// clues ..20            the number of clue squares
+// max-singles 8         the most letters that may be in only one word
+// empty-clues anywhere  any clue square may go without a word, and not just one in a corner
+//
+// Options:
 data Options {
   file: cli.FileOrDash?,
   samples: Size = 3,  // how many sample layouts to show

@@ -12,7 +12,7 @@ fn refusal(message: Str) -> CommandResult {
 test "a puzzle comes from a file or from standard input" with scenarios {
   with_tool(() => {
     from_file = run_command("strip")
-    expect from_file.exit_code == 0 and from_file.stdout.starts_with("Legal layouts: 3\n")
+    expect from_file.exit_code == 0 and from_file.stdout.starts_with("Legal layouts: 5\n")
     expect run_command("", input: ".......") == from_file
     expect run_command("-", input: ".......") == from_file
   })
@@ -22,7 +22,7 @@ test "it shows as many samples as were asked for, or all that there are" with sc
   with_tool(() => {
     expect run_command("strip -n 0").stdout.count("Sample") == 0
     expect run_command("strip --samples 2").stdout.count("Sample") == 2
-    expect run_command("strip -n 1000000000000").stdout.count("Sample") == 3
+    expect run_command("strip -n 1000000000000").stdout.count("Sample") == 5
     expect run_command("strip -n -1").exit_code == 2
   })
 }

@@ -25,7 +25,7 @@ pub fn Case.file(self) -> Text {
   lines.push("length {@shortest}..{limit_text(@longest)}")
   lines.push("clues {@fewest_clues}..{limit_text(@most_clues)}")
   if @most_singles != 99 { lines.push("max-singles {@most_singles}") }
-  if @allows_empty_clues { lines.push("empty-clues allowed") }
+  if @allows_empty_clues { lines.push("empty-clues anywhere") }
   lines.join("\n")
 }
 
@@ -59,7 +59,7 @@ fn Case.may_become_legal(self, rows: [Text]) -> Bool {
   found.all(word => symbol_at(rows, word.before) == '?' and word.cells.size <= @longest)
     and found.all(word => word.cells.size >= @shortest or word.after.0 == rows.size)
     and letters.all(letter => found.any(word => word.cells.has(letter)))
-    and (@allows_empty_clues or clues.all(clue => found.any(word => word.before == clue)))
+    and clues.all(clue => @may_be_empty(clue) or found.any(word => word.before == clue))
 }
 
 fn Case.judge(self, rows: [Text]) -> Found? {
@@ -69,11 +69,17 @@ fn Case.judge(self, rows: [Text]) -> Found? {
   singles = uses.count(count => count == 1)
   is_legal = found.all(word => clues.has(word.before) and @shortest <= word.cells.size <= @longest)
     and not uses.has(0)
-    and (@allows_empty_clues or clues.all(clue => found.any(word => word.before == clue)))
+    and clues.all(clue => @may_be_empty(clue) or found.any(word => word.before == clue))
     and @fewest_clues <= clues.size <= @most_clues
     and singles <= @most_singles
 
   if is_legal { Found { rows, clues: clues.size, singles } } else { none }
+}
+
+fn Case.may_be_empty(self, clue: Cell) -> Bool {
+  above = symbol_at(@marks, (clue.0 - 1, clue.1)) else '#'
+  left = symbol_at(@marks, (clue.0, clue.1 - 1)) else '#'
+  @allows_empty_clues or (above == '#' and left == '#')
 }
 
 fn symbol_at(rows: [Text], cell: Cell) -> u8? { (try rows.get(cell.0)).get(cell.1) }
@@ -147,7 +153,7 @@ fn random_grid(edit rng: random.Rng) -> Case {
 
 test "the model finds the layouts of a strip that was worked out by hand" {
   expect Case { marks: ["......."] }.layouts().map(found => found.rows[0])
-    == ["?__?___", "?___?__", "?______"]
+    == ["??__?__", "??_____", "?__?___", "?___?__", "?______"]
 }
 
 test "many random cases have several layouts, and some have none" {

@@ -17,12 +17,15 @@ pub table allows(mark: Mark, square: Square) -> Bool {
   _                | _        => false
 }
 
-// A single is a letter that's in only one word. An empty clue square introduces no word.
+// Where a clue square may be empty, which means that it introduces no word.
+pub type EmptyClues = corners | anywhere
+
+// A single is a letter that's in only one word.
 pub data Limits {
   word_length: Bounds = Bounds {},
   clues: Bounds = Bounds {},
   max_singles: Size? = none,
-  allows_empty_clues: Bool = false,
+  empty_clues: EmptyClues = :corners,
 }
 
 pub fn Limits.allows_singles(self, singles: Int) -> Bool { singles <= (@max_singles else singles) }
@@ -55,6 +58,13 @@ pub fn Puzzle.new(take marks: Grid<Mark>, limits: Limits) -> Puzzle { Puzzle { m
 
 // The grid's edge stops a word just as the picture does, so all that's outside counts as picture.
 pub fn Puzzle.mark(self, at: Position) -> Mark { @marks.get(at) else :picture }
+
+// Whether a clue square here may introduce no word. One in a corner always may, as no word can
+// reach that square, and most grids would otherwise have no layout at all.
+pub fn Puzzle.may_be_empty(self, at: Position) -> Bool {
+  @limits.empty_clues is :anywhere
+    or Direction.all.all(direction => @mark(at.moved(direction, -1)) is :picture)
+}
 
 // Fixes the answer's letters, its clue square, and the square that ends it.
 pub fn Puzzle.add_answer(edit self, take answer: Answer) {

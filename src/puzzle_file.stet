@@ -2,7 +2,7 @@
 import unicode
 import ./bounds { Bounds }
 import ./grid { Direction, Grid, Position }
-import ./puzzle { Answer, Limits, Mark, Puzzle }
+import ./puzzle { Answer, EmptyClues, Limits, Mark, Puzzle }
 
 // `line_number` is none if the mistake is in the file as a whole.
 pub data Mistake { line_number: Int? = none, message: Text }
@@ -76,10 +76,10 @@ fn Draft.set_limit(edit self, line: Line, name: Str, value: Str) {
       most = bounds.parse_count(value) else fail line.mistake("{name} takes a number, 0 or more")
       @limits.max_singles = most
     }
-    "empty-clues" => @limits.allows_empty_clues = match value {
-      "allowed" => true
-      "refused" => false
-      else => fail line.mistake("{name} takes allowed or refused")
+    "empty-clues" => {
+      places =
+        EmptyClues.from_name(value) else fail line.mistake("{name} takes corners or anywhere")
+      @limits.empty_clues = places
     }
     else => fail line.mistake(
       "expected a row of the grid, across, down, length, clues, max-singles or empty-clues"

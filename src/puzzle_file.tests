@@ -4,7 +4,7 @@ const every_part = """
   length 2..5
   clues ..9
   max-singles 6  // fairly tight
-  empty-clues allowed
+  empty-clues anywhere
 
   # # . .
   .?_.
@@ -17,7 +17,7 @@ test "every part of the format is read" {
     word_length: Bounds { least: 2, most: 5 },
     clues: Bounds { most: 9 },
     max_singles: 6,
-    allows_empty_clues: true,
+    empty_clues: :anywhere,
   }
 
   expect parsed.marks.rows == [
@@ -49,7 +49,7 @@ test "a mistake is reported with its line" {
   expect complaint("clues 3 7").starts_with("1: clues takes a range")
   expect complaint("clues 3\nclues 4") == "2: clues is given twice"
   expect complaint("max-singles -1") == "1: max-singles takes a number, 0 or more"
-  expect complaint("empty-clues") == "1: empty-clues takes allowed or refused"
+  expect complaint("empty-clues") == "1: empty-clues takes corners or anywhere"
   expect complaint("down 1 SOL") == "1: down takes a row, a column and a word"
   expect complaint("down 0 1 SOL") == "1: rows and columns are numbers that count from 1"
   expect complaint("down 1 1 Ö") == "1: an answer has two or more letters, and nothing else"

@@ -10,19 +10,20 @@ fn report_on(written: Str) -> Text {
 
 test "a report has the total, the forced squares, the subtotals and the samples" {
   expect report_on(".......") == """
-    Legal layouts: 3
+    Legal layouts: 5
 
-    Forced squares: 5 of 7 open
+    Forced squares: 4 of 7 open
        1  2  3  4  5  6  7
-    1 [?][_][_] .  . [_][_]
+    1 [?] . [_] .  . [_][_]
 
     Clue squares  Layouts
                1        1
-               2        2
+               2        3
+               3        1
 
-    Sample 1: 2 clue squares, 5 letters in only one word
+    Sample 1: 3 clue squares, 4 letters in only one word
        1  2  3  4  5  6  7
-    1  >  _  _  >  _  _  _
+    1  ?  >  _  _  >  _  _
 
     # picture  _ letter  ? clue square  [ ] forced  . undecided
     > clue across  v clue down  + both clues
@@ -37,7 +38,7 @@ test "fixed answers are written in, and what the constructor fixed isn't called 
 }
 
 test "a clue square may hold two clues, or if that's allowed none" {
-  expect report_on("empty-clues allowed|?__|_#?|_##").contains("1  +  _  _\n2  _  #  ?\n")
+  expect report_on("empty-clues anywhere|?__|_#?|_##").contains("1  +  _  _\n2  _  #  ?\n")
 }
 
 test "with no layout nothing is forced, and an answer of the wrong length is named" {

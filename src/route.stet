@@ -12,6 +12,7 @@ pub data Stop {
   choices: List<Square>,  // These are the one or two things that the square may be.
   room_across: Size,      // At most this many letters can follow directly in the row.
   room_down: Size,
+  may_be_empty: Bool,
 }
 
 // The route includes a square beyond the end of each row and column. Those count as picture, so
@@ -34,6 +35,7 @@ pub fn plan(puzzle: Puzzle) -> List<Stop> {
         choices: Square.all.filter(square => allows(puzzle.mark(position), square)),
         room_across: rooms_across.get(position) else 0,
         room_down: rooms_down.get(position) else 0,
+        may_be_empty: puzzle.may_be_empty(position),
       })
     }
   }

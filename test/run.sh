@@ -20,7 +20,7 @@ expect_text() {
 
 echo ....... > strip
 expect_exit 0 "$PROGRAM" strip
-expect_text out 'Legal layouts: 3'
+expect_text out 'Legal layouts: 5'
 
 echo .. > stub
 expect_exit 1 "$PROGRAM" stub
