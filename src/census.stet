@@ -1,8 +1,9 @@
 // Counts the paths through a diagram, a layer at a time, and notes which squares they agree on.
 import big { Nat }
 import ./counters { Counters }
-import ./diagram { Diagram, Point }
+import ./diagram { Diagram }
 import ./grid { Position, Square }
+import ./outlook { Outlook, Point }
 import ./spans { Span, SpanIndex }
 
 pub data Subtotal { clues: Int, layouts: Nat }
@@ -12,14 +13,15 @@ pub data Subtotal { clues: Int, layouts: Nat }
 pub data Census { by_clues: List<Subtotal>, agreed: Map<Position, Square> }
 
 pub fn Census.of(diagram: Diagram) -> Census {
-  var tally = Tally.at_start(diagram), agreed = Map<Position, Square>()
-  for step in 0..diagram.step_count() {
-    if tally.advance(diagram) is [only] and only is not :picture {
-      agreed[diagram.stop(step).position] = only
+  outlook = Outlook.toward(diagram, diagram.limits.clues)
+  var tally = Tally.at_start(outlook), agreed = Map<Position, Square>()
+  for step in 0..outlook.step_count() {
+    if tally.advance(outlook) is [only] and only is not :picture {
+      agreed[outlook.stop(step).position] = only
     }
   }
 
-  Census { by_clues: tally.subtotals(diagram), agreed }
+  Census { by_clues: tally.subtotals(outlook), agreed }
 }
 
 pub fn Census.total(self) -> Nat {
@@ -36,18 +38,18 @@ type Tally { step: Int, index: SpanIndex, paths: Counters }
 // The paths at point number `from` whose singles are in `singles` go on to point number `to`.
 type Flow { square: Square, from: Int, to: Int, singles: Span, new_singles: Int }
 
-fn Tally.at_start(diagram: Diagram) -> Tally {
+fn Tally.at_start(outlook: Outlook) -> Tally {
   // There's one point to start at, or none if the puzzle has no layout.
   var index = SpanIndex()
-  for _ in 0..diagram.points(0).slot_count() { index.push(Span.of(0, 1)) }
+  for _ in 0..outlook.points(0).slot_count() { index.push(Span.of(0, 1)) }
   Tally { step: 0, paths: Counters.filled(index.slot_count(), 1), index }
 }
 
 // Moves past one stop, and returns the squares that the legal layouts have there.
-fn Tally.advance(edit self, diagram: Diagram) -> List<Square> {
-  var arriving = List.filled(diagram.points(@step + 1).slot_count(), Span {})
+fn Tally.advance(edit self, outlook: Outlook) -> List<Square> {
+  var arriving = List.filled(outlook.points(@step + 1).slot_count(), Span {})
   var squares = List<Square>()
-  each_flow(diagram, @step, @index, flow => {
+  each_flow(outlook, @step, @index, flow => {
     arriving[flow.to] = arriving[flow.to].joined(flow.singles.shifted(flow.new_singles))
     squares.push_unique(flow.square)
   })
@@ -56,7 +58,7 @@ fn Tally.advance(edit self, diagram: Diagram) -> List<Square> {
   for singles in arriving { index.push(singles) }
 
   var paths = Counters.filled(index.slot_count(), 0)
-  each_flow(diagram, @step, @index, flow => {
+  each_flow(outlook, @step, @index, flow => {
     from = @index.slot(flow.from, flow.singles.start)
     to = index.slot(flow.to, flow.singles.start + flow.new_singles)
     for offset in 0..flow.singles.size() { paths.add(to + offset, @paths, from + offset) }
@@ -68,17 +70,17 @@ fn Tally.advance(edit self, diagram: Diagram) -> List<Square> {
 
 // Visits the flows that can be finished within the limits. A point's span starts at the singles of
 // a real path, so each flow carries at least one layout.
-fn each_flow(diagram: Diagram, step: Int, singles_at: SpanIndex, visit: fn(Flow)) {
-  points = diagram.points(step)
-  next_points = diagram.points(step + 1)
+fn each_flow(outlook: Outlook, step: Int, singles_at: SpanIndex, visit: fn(Flow)) {
+  points = outlook.points(step)
+  next_points = outlook.points(step + 1)
   for node in 0..points.item_count() {
     clue_counts = points.span(node)
-    for choice in 0..diagram.stop(step).choices.size {
+    for choice in 0..outlook.stop(step).choices.size {
       for clues in clue_counts.start..clue_counts.end {
-        move = diagram.move(Point { step, node, clues }, choice) else continue
+        move = outlook.move(Point { step, node, clues }, choice) else continue
         from = points.slot(node, clues)
         var singles = singles_at.span(from), new_singles = 0
-        if diagram.limits.max_singles is some(most) {
+        if outlook.diagram.limits.max_singles is some(most) {
           affordable = most - move.singles - move.singles_ahead
           if affordable < singles.end { singles = Span.of(singles.start, affordable + 1) }
           new_singles = move.singles
@@ -92,10 +94,8 @@ fn each_flow(diagram: Diagram, step: Int, singles_at: SpanIndex, visit: fn(Flow)
   }
 }
 
-// The route's last row is all picture, which leaves at most one node.
-fn Tally.subtotals(self, diagram: Diagram) -> List<Subtotal> {
-  require diagram.points(@step).item_count() <= 1
-
+// Sums up the points of the diagram's one last node.
+fn Tally.subtotals(self, outlook: Outlook) -> List<Subtotal> {
   var subtotals = List<Subtotal>()
   for point in 0..@index.item_count() {
     singles = @index.span(point)
@@ -104,7 +104,7 @@ fn Tally.subtotals(self, diagram: Diagram) -> List<Subtotal> {
       layouts = layouts.add(@paths.get(@index.slot(point, count)))
     }
 
-    clues = diagram.points(@step).span(0).start + point
+    clues = outlook.points(@step).span(0).start + point
     if not layouts.is_zero() { subtotals.push(Subtotal { clues, layouts }) }
   }
 

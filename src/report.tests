@@ -5,7 +5,8 @@ import ./samples { best_layouts }
 fn report_on(written: Str) -> Text {
   given = puzzle_of(written)
   swept = Diagram(given)
-  text(given, Census.of(swept), best_layouts(given, swept, 1))
+  counted = Census.of(swept)
+  text(given, counted, best_layouts(given, swept, counted, 1))
 }
 
 test "a report has the total, the forced squares, the subtotals and the samples" {
@@ -21,9 +22,9 @@ test "a report has the total, the forced squares, the subtotals and the samples"
                2        3
                3        1
 
-    Sample 1: 3 clue squares, 4 letters in only one word
+    Sample 1: 1 clue square, 6 letters in only one word
        1  2  3  4  5  6  7
-    1  ?  >  _  _  >  _  _
+    1  >  _  _  _  _  _  _
 
     # picture  _ letter  ? clue square  [ ] forced  . undecided
     > clue across  v clue down  + both clues

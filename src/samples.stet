@@ -1,7 +1,11 @@
-// Picks layouts to offer: those with the fewest singles, since they're the best to solve.
-import ./diagram { Diagram, Point }
+// Picks the layouts to offer. Those with the fewest clue squares come first, since they leave the
+// most room for letters, and among those the ones with the fewest singles.
+import ./bounds { Bounds }
+import ./census { Census }
+import ./diagram { Diagram }
 import ./grid { Square }
 import ./layout { Layout }
+import ./outlook { Outlook, Point }
 import ./puzzle { Puzzle }
 
 // A way to go on from a point: `square` leads to `to`, with `singles` singles so far. The best
@@ -11,12 +15,21 @@ type Turn { square: Square, to: Point, singles: Int, best: Int }
 // A turn that the path with this number could have taken, and didn't.
 type Branch { path: Int, turn: Turn }
 
-// Returns `count` different layouts, or all of them if there are fewer, in rising order of singles.
-// The diagram has to be the puzzle's.
-pub fn best_layouts(puzzle: Puzzle, diagram: Diagram, count: Size) -> List<Layout> {
+// Returns the best `count` layouts, or all of them if there are fewer. The diagram and the census
+// have to be the puzzle's.
+pub fn best_layouts(puzzle: Puzzle, diagram: Diagram, census: Census, count: Size) -> List<Layout> {
   claim every layout in result { layout.keeps_promises(puzzle) }
 
-  best_paths(diagram, count).map(path => checked_layout(puzzle, diagram, path))
+  var layouts = List<Layout>()
+  for subtotal in census.by_clues {
+    if layouts.size == count { break }
+    outlook = Outlook.toward(diagram, Bounds.exactly(subtotal.clues))
+    for path in best_paths(outlook, count - layouts.size) {
+      layouts.push(checked_layout(puzzle, diagram, path))
+    }
+  }
+
+  layouts
 }
 
 fn checked_layout(puzzle: Puzzle, diagram: Diagram, path: [Square]) -> Layout {
@@ -24,21 +37,23 @@ fn checked_layout(puzzle: Puzzle, diagram: Diagram, path: [Square]) -> Layout {
 
   var layout = Layout { squares: puzzle.marks.map_positions(_ => Square.picture) }
   for step, square in path {
-    if square is not :picture { layout.squares.set(diagram.stop(step).position, square) }
+    if square is not :picture {
+      layout.squares.set(diagram.layers[step].stop.position, square)
+    }
   }
 
   if not layout.is_legal(puzzle) { panic("the sweep found a layout that breaks the rules") }
   layout
 }
 
-// Each path after the first leaves an earlier one by a branch that's used only once, so no two are
-// the same.
-fn best_paths(diagram: Diagram, count: Size) -> List<List<Square>> {
+// Returns up to `count` paths, in rising order of singles. Each after the first leaves an earlier
+// one by a branch that's used only once, so no two are the same.
+fn best_paths(outlook: Outlook, count: Size) -> List<List<Square>> {
   var paths = List<List<Square>>(), branches = Heap<Branch>()
   var path = List<Square>(), point = Point {}, singles = 0
   while paths.size < count {
-    turn = if point.step < diagram.step_count() {
-      turns = turns_from(diagram, point, singles)
+    turn = if point.step < outlook.step_count() {
+      turns = turns_from(outlook, point, singles)
       if turns is [_, other] {
         branches.push(Branch { path: paths.size, turn: other }, is_better)
       }
@@ -64,13 +79,13 @@ fn is_better(a: Branch, b: Branch) -> Bool {
 }
 
 // Returns the turns that lead to a legal layout, best first.
-fn turns_from(diagram: Diagram, point: Point, singles_so_far: Int) -> List<Turn> {
+fn turns_from(outlook: Outlook, point: Point, singles_so_far: Int) -> List<Turn> {
   var turns = List<Turn>()
-  for choice in 0..diagram.stop(point.step).choices.size {
-    move = diagram.move(point, choice) else continue
+  for choice in 0..outlook.stop(point.step).choices.size {
+    move = outlook.move(point, choice) else continue
     singles = singles_so_far + move.singles
     best = singles + move.singles_ahead
-    if diagram.limits.allows_singles(best) {
+    if outlook.diagram.limits.allows_singles(best) {
       turns.push(Turn { square: move.square, to: move.to, singles, best })
     }
   }

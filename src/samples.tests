@@ -3,14 +3,16 @@ import ./model
 
 fn samples_of(text: Str, count: Size) -> List<Layout> {
   sampled = puzzle_of(text)
-  best_layouts(sampled, Diagram(sampled), count)
+  swept = Diagram(sampled)
+  best_layouts(sampled, swept, Census.of(swept), count)
 }
 
 test "enough samples are all of the model's layouts, once each and best first" (seed: Int) {
   case = model.random_case(seed)
   expected = case.layouts()
   offered = samples_of(case.file(), expected.size + 1)
-  expect offered.map(sample => sample.singles()) == expected.map(found => found.singles).sorted()
+  expect offered.map(sample => (sample.clues(), sample.singles()))
+    == expected.map(found => (found.clues, found.singles)).sorted()
   expect Set.of(offered) == Set.of(expected.map(found => layout_of(found.rows.join("|"))))
 }
 
