@@ -62,7 +62,7 @@ pub fn Outlook.move(self, from: Point, choice: Int) -> Move? {
 fn table_before(layer: Layer, next: Table, limits: Limits) -> Table {
   var before = Table {}
   for node, reach in layer.nodes {
-    before.push(reach.clues, clues => {
+    before.push(reach.clues.overlap(promising_clues(layer, node, next)), clues => {
       var fewest = dead_end
       for choice, square in layer.stop.choices {
         link = layer.link(node, choice) else continue
@@ -75,6 +75,17 @@ fn table_before(layer: Layer, next: Table, limits: Limits) -> Table {
   }
 
   before
+}
+
+// Returns a span that has every number of clue squares with which the node leads to a point.
+fn promising_clues(layer: Layer, node: Int, next: Table) -> Span {
+  var clues = Span {}
+  for choice, square in layer.stop.choices {
+    link = layer.link(node, choice) else continue
+    clues = clues.joined(next.index.span(link.target).shifted(-clues_in(square)))
+  }
+
+  clues
 }
 
 // Adds a node. To save memory, it leaves out the dead ends at both ends of the span.

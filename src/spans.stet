@@ -12,7 +12,14 @@ pub fn Span.size(self) -> Size { @end - @start }
 
 pub fn Span.has(self, number: Int) -> Bool { @start <= number < @end }
 
-pub fn Span.shifted(self, amount: Int) -> Span { Span.of(@start + amount, @end + amount) }
+// Adds `amount` to each number, and leaves out any that fall below 0.
+pub fn Span.shifted(self, amount: Int) -> Span { Span.of(max(@start + amount, 0), @end + amount) }
+
+pub fn Span.overlap(self, other: Span) -> Span {
+  claim every number: Int { result.has(number) == (@has(number) and other.has(number)) }
+
+  Span.of(max(@start, other.start), min(@end, other.end))
+}
 
 // Returns the smallest span that covers both.
 pub fn Span.joined(self, other: Span) -> Span {

@@ -1,5 +1,6 @@
 expect Span.of(2, 4).joined(Span.of(7, 9)) == Span.of(2, 9)
 expect Span {}.shifted(3).joined(Span.of(7, 9)) == Span.of(7, 9)
+expect Span.of(0, 3).shifted(-1).overlap(Span.of(1, 9)) == Span.of(1, 2)
 
 test "an index hands out each slot once, in order" (ends: List<(u8, u8)>) {
   var index = SpanIndex(), next_slot = 0
