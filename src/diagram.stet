@@ -5,7 +5,7 @@
 // layouts are the paths through all the layers that stay within the limits on clue squares and
 // singles. Those two totals aren't part of a node, since that would multiply the number of nodes.
 import ./frontier { Frontier }
-import ./grid { Square }
+import ./grid { Position, Square }
 import ./puzzle { Limits, Puzzle }
 import ./route { Stop }
 import ./spans { Span }
@@ -41,6 +41,12 @@ pub fn Diagram.new(puzzle: Puzzle) -> Diagram {
   }
 
   Diagram { limits: puzzle.limits, layers, end: nodes.values().first() }
+}
+
+// Returns the position of the stop that no path gets past, if there is one.
+pub fn Diagram.stuck_at(self) -> Position? {
+  if @end is not none { return none }
+  @layers.last_where(layer => not layer.nodes.is_empty())?.stop.position
 }
 
 pub fn clues_in(square: Square) -> Int { Int(square is :clue) }

@@ -56,7 +56,7 @@ fn main() -> u8 {
   diagram = Diagram(puzzle)
   census = Census.of(diagram)
   offered = samples.best_layouts(puzzle, diagram, census, options.samples)
-  output = report.text(puzzle, census, offered)
+  output = report.text(puzzle, diagram, census, offered)
   io.with_stdout(write => write(output)) catch e {
     return complain(exit_output_lost, "the output is incomplete: {e}")
   }

@@ -1,38 +1,45 @@
 // The text that the constructor reads.
 import unicode
 import ./census { Census }
+import ./diagram { Diagram }
 import ./grid { Position, Square }
 import ./layout { Layout }
 import ./puzzle { Mark, Puzzle }
 
-pub fn text(puzzle: Puzzle, census: Census, samples: [Layout]) -> Text {
-  if census.by_clues.is_empty() { return no_layout_text(puzzle) }
+pub fn text(puzzle: Puzzle, diagram: Diagram, census: Census, samples: [Layout]) -> Text {
+  if census.by_clues.is_empty() { return "Legal layouts: 0\n{why_none(puzzle, diagram)}\n" }
 
-  var sections = [
+  var sections: List<Text> = [
     "Legal layouts: {census.total().decimal().with_commas()}\n",
     forced_section(puzzle, census),
     totals_section(census),
-  ] + List.filled_by(samples.size, index => sample_section(puzzle, samples[index], index + 1))
+  ]
 
-  sections.push(key)
+  for index, sample in samples { sections.push(sample_section(puzzle, sample, index + 1)) }
+  sections.push(legend)
   sections.join("\n")
 }
 
-const key = """
+const legend = """
   # picture  _ letter  ? clue square  [ ] forced  . undecided
   > clue across  v clue down  + both clues
 
   """
 
-fn no_layout_text(puzzle: Puzzle) -> Text {
-  var lines = "Legal layouts: 0\n"
+fn why_none(puzzle: Puzzle, diagram: Diagram) -> Text {
   for answer in puzzle.answers {
     if puzzle.limits.word_length.allows(answer.letters.size) { continue }
     word = answer.letters.map(letter => "{letter}").join("")
-    lines.add("{word} has {answer.letters.size} letters, which isn't an allowed length.\n")
+    return "{word} has {answer.letters.size} letters, which isn't an allowed length."
   }
 
-  lines
+  stuck = diagram.stuck_at()
+    else return "The words can be laid out, but not within the limits on clue squares and singles."
+
+  // A stop beyond the edge stands for the last square of its line.
+  row = min(stuck.row + 1, puzzle.marks.height())
+  column = min(stuck.column + 1, puzzle.marks.width)
+  "Every attempt has broken a rule or a limit by row {row}, column {column}."
 }
 
 fn forced_section(puzzle: Puzzle, census: Census) -> Text {

@@ -6,7 +6,7 @@ fn report_on(written: Str) -> Text {
   given = puzzle_of(written)
   swept = Diagram(given)
   counted = Census.of(swept)
-  text(given, counted, best_layouts(given, swept, counted, 1))
+  text(given, swept, counted, best_layouts(given, swept, counted, 1))
 }
 
 test "a report has the total, the forced squares, the subtotals and the samples" {
@@ -42,8 +42,10 @@ test "a clue square may hold two clues, or if that's allowed none" {
   expect report_on("empty-clues anywhere|?__|_#?|_##").contains("1  +  _  _\n2  _  #  ?\n")
 }
 
-test "with no layout nothing is forced, and an answer of the wrong length is named" {
-  expect report_on("..") == "Legal layouts: 0\n"
+test "with no layout nothing is forced, and the report says where to look" {
+  expect report_on("...#_#...")
+    == "Legal layouts: 0\nEvery attempt has broken a rule or a limit by row 1, column 5.\n"
+  expect report_on("clues 9|....").ends_with("not within the limits on clue squares and singles.\n")
   expect report_on("length 4..|across 1 2 SOL|....")
     == "Legal layouts: 0\nSOL has 3 letters, which isn't an allowed length.\n"
 }
