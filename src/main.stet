@@ -4,6 +4,7 @@
 import cli
 import io
 import system
+import tasks
 import ./census { Census }
 import ./diagram { Diagram }
 import ./puzzle { Puzzle }
@@ -25,14 +26,23 @@ import ./samples
 // Options:
 data Options {
   file: cli.FileOrDash?,
-  samples: Size = 3,  // how many sample layouts to show
+  samples: Size = 3,         // how many sample layouts to show
+  memory: Megabytes = 4000,  // give up if the sweep needs more megabytes than this
 }
 
-Options is cli.Cli { file as "FILE", samples as "-n --samples N" }
+type Megabytes = Int where 1 <= it <= Int.max_value() / megabyte
+
+Options is cli.Cli {
+  file as "FILE", samples as "-n --samples N", memory as "--memory MB"
+}
+
+const megabyte = 1 << 20
+const memory_advice = "Narrow the grid, fix more of it, or raise --memory."
 
 const exit_no_layout: u8 = 1
 const exit_bad_input: u8 = 2
 const exit_output_lost: u8 = 3
+const exit_too_large: u8 = 4
 
 fn read_puzzle(options: Options) -> Puzzle {
   input = io.reader_or_stdin(options.file?.path()).read_all() catch e {
@@ -40,6 +50,18 @@ fn read_puzzle(options: Options) -> Puzzle {
   }
 
   puzzle_file.parse(input.utf8() else fail Mistake { message: "the puzzle isn't UTF-8 text" })
+}
+
+type Findings { report: Text, has_layout: Bool }
+
+fn study(puzzle: Puzzle, sample_count: Size) -> Findings {
+  diagram = Diagram(puzzle)
+  census = Census.of(diagram)
+  offered = samples.best_layouts(puzzle, diagram, census, sample_count)
+  Findings {
+    report: report.text(puzzle, diagram, census, offered),
+    has_layout: not census.by_clues.is_empty(),
+  }
 }
 
 fn complain(exit_code: u8, message: Str) -> u8 {
@@ -53,13 +75,19 @@ fn main() -> u8 {
     return complain(exit_bad_input, "{place}{mistake.message}")
   }
 
-  diagram = Diagram(puzzle)
-  census = Census.of(diagram)
-  offered = samples.best_layouts(puzzle, diagram, census, options.samples)
-  output = report.text(puzzle, diagram, census, offered)
-  io.with_stdout(write => write(output)) catch e {
+  // A wide grid can need more memory than any machine has, and its size alone doesn't tell.
+  limits = tasks.Limits { memory: options.memory * megabyte }
+  findings = tasks.isolated(
+    limits: limits,
+    () => study(puzzle, options.samples),
+  ) catch tasks.StopReport(stop) {
+    if stop.reason is not :memory { panic("the sweep was stopped: {stop}") }
+    return complain(exit_too_large, "the sweep needs over {options.memory} MB. {memory_advice}")
+  }
+
+  io.with_stdout(write => write(findings.report)) catch e {
     return complain(exit_output_lost, "the output is incomplete: {e}")
   }
 
-  if census.by_clues.is_empty() { exit_no_layout } else { 0 }
+  if findings.has_layout { 0 } else { exit_no_layout }
 }

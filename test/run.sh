@@ -29,5 +29,9 @@ expect_text out 'Legal layouts: 0'
 expect_exit 2 "$PROGRAM" missing
 expect_text err 'no such file or folder'
 
+for row in $(seq 20); do echo ....................; done > wide
+expect_exit 4 "$PROGRAM" wide --memory 100
+expect_text err 'the sweep needs over 100 MB'
+
 expect_exit 0 "$PROGRAM" --help
 expect_text out usage
