@@ -1,0 +1,15 @@
+// A small puzzle, with the photograph at the top left.
+length 2..6
+clues ..19
+max-singles 4
+across 6 2 SOMMAR
+
+###....
+###....
+###....
+.......
+.......
+.......
+.......
+.......
+.......
