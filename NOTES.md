@@ -9,6 +9,10 @@
   to be directly before it. There are no bent arrows, and no clues are printed on the picture.
 - **Forced by what?** A square is forced by the picture, the fixed answers and the limits together.
   To see what the picture does alone, leave the others out of the puzzle.
+- **Do the letters have to be connected?** SPEC.md doesn't ask for it, so a layout whose letters fall
+  into separate areas is counted.
+- **How narrow is a narrow grid?** No size is refused. The sweep gives up when it passes a memory
+  limit that the user can raise, since a wide grid would otherwise take all of the machine's memory.
 
 ## Rules that must always hold
 1. Every word in an offered layout has a clue square directly before it, and an allowed length.
@@ -17,3 +21,16 @@
 4. No offered layout breaks my limits on clue squares, or on letters that are in only one word.
 5. A square is marked forced only if all counted layouts agree, and every such square is marked.
 6. Every legal layout is counted exactly once, under its number of clue squares, and nothing else is.
+
+## Other rules
+- The picture may have any shape, be in several pieces or be left out.
+- A square that holds two clues counts as one clue square, and so does each one that the user fixed.
+- Only open squares are marked forced. An answer's letters, and the clue squares at both of its ends,
+  are shown as fixed.
+- With no layout, nothing is forced. The report has a line on where to look instead.
+- A fixed answer that doesn't fit, has no room for its clue, or clashes with a mark or another answer
+  is a mistake in the puzzle. One whose length isn't allowed just leaves no layout.
+- Answers may use any alphabet, and are shown in capitals. Å, Ä and Ö each take one square.
+- A lone letter is never a word, so `length 1..5` means the same as `length 2..5`.
+- A layout needn't have any letters. A grid that's all picture has one layout.
+- Spaces within a row of the grid are ignored. Giving a limit twice is a mistake.
