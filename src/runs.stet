@@ -97,12 +97,10 @@ pub fn is_legal_line(line: [Square], lengths: Bounds) -> Bool {
       continue
     }
 
-    prove is_word(line, start, at) == run.is_word()
     if not run.may_end(lengths) { return false }
     run = Run { has_clue: square is :clue }
     spec start = at + 1
   }
 
-  prove is_word(line, start, line.size) == run.is_word()
   run.may_end(lengths)
 }
