@@ -30,7 +30,7 @@
 - With no layout, nothing is forced. The report has a line on where to look instead.
 - A fixed answer that doesn't fit, has no room for its clue, or clashes with a mark or another answer
   is a mistake in the puzzle. One whose length isn't allowed just leaves no layout.
-- Answers may use any alphabet, and are shown in capitals. Å, Ä and Ö each take one square.
+- Answers may use any Unicode letters, and are shown in capitals. Å, Ä and Ö each take one square.
 - A lone letter is never a word, so `length 1..5` means the same as `length 2..5`.
 - A layout needn't have any letters. A grid that's all picture has one layout.
 - Spaces within a row of the grid are ignored. Giving a limit twice is a mistake.

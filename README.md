@@ -99,7 +99,7 @@ that side costs about five to ten times as much. Counts are exact at any size. W
 | 11 × 15 | none | 6 s | 0.9 GB |
 | 12 × 16 | `length 3..`, `max-singles 25` | 45 s | 5.5 GB |
 
-Length costs less, but a grid of 5 × 1000 takes minutes.
+The last one needs a higher `--memory`. Length costs less, but a grid of 5 × 1000 takes minutes.
 
 ## What's proved, checked and tested
 **Checked on every run.** Each sample has to pass a check before it's shown, or the program panics.
@@ -107,7 +107,7 @@ Length costs less, but a grid of 5 × 1000 takes minutes.
 **Proved.**
 - In a layout that passes that check, every word has a clue square directly before it and an allowed
   length, every letter belongs to a word, the picture is exactly where it was marked, and each fixed
-  answer's squares make a whole word in their place. No sample skips the check.
+  answer's squares make a whole word in their place. So that holds for every sample that's picked.
 - The rule for one row or column accepts a line exactly if all of its words have a clue square and
   an allowed length. The sweep's shortcuts for a word's length don't change where the word may end.
 - Adding a fixed answer never changes the kind of a square that's already marked, such as the picture.
