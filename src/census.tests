@@ -1,5 +1,5 @@
 import ./helpers { line_of, puzzle_of }
-import ./model { Case, Found }
+import ./model { Case, Fixed, Found }
 
 fn census_of(text: Str) -> Census { Census.of(Diagram(puzzle_of(text))) }
 
@@ -45,6 +45,29 @@ test "they're the model's under every combination of limits" {
         limited = Case { ..open, fewest_clues, most_clues, most_singles }
         expect census_of(limited.file()) == expected_census(kept)
       }
+    }
+  }
+}
+
+test "they're the model's with any two answers, and no answers that have a layout are refused" {
+  set_time_limit(120s)
+  open = Case { marks: ["#.....", "......", "....._"], allows_empty_clues: each(false, true) }
+  var answers = List<Fixed>()
+  for at in 0..18 {
+    for size in 2..=5 {
+      answers.push(Fixed { first: (at / 6, at % 6), is_down: false, size })
+      if size <= 3 {
+        answers.push(Fixed { first: (at / 6, at % 6), is_down: true, size })
+      }
+    }
+  }
+
+  for first in answers {
+    is_possible = not Case { ..open, answers: [first] }.layouts().is_empty()
+    for second in answers.filter(answer => is_possible or answer == first) {
+      case = Case { ..open, answers: [first, second] }
+      counted = census_of(case.file()) catch _ { expected_census([]) }
+      expect counted == expected_census(case.layouts())
     }
   }
 }

@@ -5,6 +5,7 @@ import random
 // `marks` has a text for each row. A limit of 99 is left out of the puzzle's file.
 pub data Case {
   marks: List<Text>,
+  answers: List<Fixed> = [],
   shortest: Int = 2,
   longest: Int = 99,
   fewest_clues: Int = 0,
@@ -15,13 +16,34 @@ pub data Case {
 
 pub data Found { rows: List<Text>, clues: Int, singles: Int }
 
-type Cell = (Int, Int)
+pub type Cell = (Int, Int)
+
+// A fixed answer. Each cell has its own letter, so answers that cross always agree.
+pub data Fixed { first: Cell, is_down: Bool, size: Int }
+
+fn Fixed.cell(self, index: Int) -> Cell {
+  if @is_down { (@first.0 + index, @first.1) } else { (@first.0, @first.1 + index) }
+}
+
+pub fn Fixed.cells(self) -> List<Cell> { List.filled_by(@size, index => @cell(index)) }
+
+// Returns the cells directly before and after it.
+pub fn Fixed.ends(self) -> List<Cell> { [@cell(-1), @cell(@size)] }
+
+pub fn letter_for(cell: Cell) -> Char {
+  "ABCDEFGHIJKLMNOPQRSTUVWXYZÅÄÖ".char_list()[(9 * cell.0 + cell.1) % 29]
+}
+
+fn Fixed.line(self) -> Text {
+  word = @cells().map(cell => "{letter_for(cell)}").join("")
+  "{if @is_down { "down" } else { "across" }} {@first.0 + 1} {@first.1 + 1} {word}"
+}
 
 // `before` is the cell before the first letter, and `after` is the one after the last.
 type Word { cells: List<Cell>, before: Cell, after: Cell }
 
 pub fn Case.file(self) -> Text {
-  var lines = copy @marks
+  var lines = @marks + @answers.map(answer => answer.line())
   lines.push("length {@shortest}..{limit_text(@longest)}")
   lines.push("clues {@fewest_clues}..{limit_text(@most_clues)}")
   if @most_singles != 99 { lines.push("max-singles {@most_singles}") }
@@ -69,6 +91,7 @@ fn Case.judge(self, rows: [Text]) -> Found? {
   singles = uses.count(count => count == 1)
   is_legal = found.all(word => clues.has(word.before) and @shortest <= word.cells.size <= @longest)
     and not uses.has(0)
+    and @answers.all(answer => found.any(word => word.cells == answer.cells()))
     and clues.all(clue => @may_be_empty(clue) or found.any(word => word.before == clue))
     and @fewest_clues <= clues.size <= @most_clues
     and singles <= @most_singles
@@ -114,8 +137,8 @@ fn words(rows: [Text]) -> List<Word> {
 }
 
 // Makes a small puzzle. Most grids with scattered marks have no layout, so it usually draws again
-// until there are several. The limits are close to one layout's totals, so that they rule out some
-// layouts and not others.
+// until there are several. The answers are some of one layout's words, and the limits are close to
+// its totals, so that they rule out some layouts and not others.
 pub fn random_case(seed: Int) -> Case {
   var rng = random.new(seed)
   var case = random_grid(edit rng), found = case.layouts()
@@ -125,6 +148,14 @@ pub fn random_case(seed: Int) -> Case {
   }
 
   typical = rng.choice(found) else return case
+  if rng.chance(0.5) {
+    var placed = words(typical.rows)
+    rng.shuffle(edit placed)
+    case.answers = placed.first_items([1, 1, 2, 3][rng.below(4)]).map(word => {
+      Fixed { first: word.cells[0], is_down: word.before.1 == word.after.1, size: word.cells.size }
+    })
+  }
+
   if rng.chance(0.5) {
     case.most_singles = max(typical.singles + rng.between(-1, 2), 0)
   }
@@ -156,8 +187,15 @@ test "the model finds the layouts of a strip that was worked out by hand" {
     == ["??__?__", "??_____", "?__?___", "?___?__", "?______"]
 }
 
+test "the model keeps a fixed answer as a whole word" {
+  answers: List<Fixed> = [Fixed { first: (0, 2), is_down: false, size: 2 }]
+  expect Case { marks: ["......."], answers }.layouts().map(found => found.rows[0]) == ["??__?__"]
+}
+
 test "many random cases have several layouts, and some have none" {
   set_time_limit(120s)
-  counts = List.filled_by(100, seed => random_case(seed).layouts().size)
+  drawn = List.filled_by(100, seed => random_case(seed))
+  counts = drawn.map(case => case.layouts().size)
   expect counts.count(count => count >= 3) >= 30 and counts.has(0)
+  expect drawn.count(case => case.answers.size > 0 and case.layouts().size >= 2) >= 10
 }

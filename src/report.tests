@@ -1,5 +1,6 @@
 import ./diagram { Diagram }
 import ./helpers { puzzle_of }
+import ./model { Case, Cell }
 import ./samples { best_layouts }
 
 fn report_on(written: Str) -> Text {
@@ -48,4 +49,56 @@ test "with no layout nothing is forced, and the report says where to look" {
   expect report_on("clues 9|....").ends_with("not within the limits on clue squares and singles.\n")
   expect report_on("length 4..|across 1 2 SOL|....")
     == "Legal layouts: 0\nSOL has 3 letters, which isn't an allowed length.\n"
+}
+
+// Returns a section's lines, with a single space between words or squares.
+fn plain_lines(section: Str) -> List<Text> {
+  section.replace("][", "] [").lines().map(line => line.words().list().join(" "))
+}
+
+// Returns the plain lines of a drawing, which has `cell_at` wherever there's no answer.
+fn expected_drawing(case: Case, cell_at: fn(Cell) -> Text) -> List<Text> {
+  width = case.marks[0].size
+  var lines: List<Text> = [List.filled_by(width, x => "{x + 1}").join(" ")]
+  for y in 0..case.marks.size {
+    cells = List.filled_by(width, x => {
+      is_fixed = case.answers.any(answer => answer.cells().has((y, x)))
+      if is_fixed { "{model.letter_for((y, x))}" } else { cell_at((y, x)) }
+    })
+
+    lines.push("{y + 1} {cells.join(" ")}")
+  }
+
+  lines
+}
+
+test "the report shows the model's totals and forced squares, and the answers' letters" (
+  seed: Int,
+) {
+  case = model.random_case(seed)
+  layouts = case.layouts()
+  sections = report_on(case.file()).split_text("\n\n").map(section => plain_lines(section))
+  expect sections[0][0] == "Legal layouts: {layouts.size.with_commas()}"
+  if layouts.is_empty() {
+    expect sections.size == 1
+    return
+  }
+
+  forced = expected_drawing(case, ((y, x)) => {
+    symbol = layouts[0].rows[y][x]
+    ends_answer = case.answers.any(answer => answer.ends().has((y, x)))
+    if case.marks[y][x] != '.' or ends_answer { return "{Char(symbol)}" }
+    if layouts.all(found => found.rows[y][x] == symbol) { "[{Char(symbol)}]" } else { "." }
+  })
+
+  (marked, undecided) = (forced.join("").count("["), forced.join("").count("."))
+  expect sections[1][0] == "Forced squares: {marked} of {marked + undecided} open"
+  expect sections[1][1..] == forced
+
+  subtotals = layouts.map(found => found.clues).sorted().group_by(clues => clues)
+  expect sections[2][1..] == subtotals.map((clues, group) => "{clues} {group.size.with_commas()}")
+  expect layouts.any(found => {
+    expected = expected_drawing(case, ((y, x)) => "{Char(found.rows[y][x])}").join("|")
+    sections[3][1..].join("|").replace(">", "?").replace("v", "?").replace("+", "?") == expected
+  })
 }
