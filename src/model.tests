@@ -18,6 +18,8 @@ pub data Found { rows: List<Text>, clues: Int, singles: Int }
 
 pub type Cell = (Int, Int)
 
+const steps: [Cell; 2] = [(0, 1), (1, 0)]
+
 // A fixed answer. Each cell has its own letter, so answers that cross always agree.
 pub data Fixed { first: Cell, is_down: Bool, size: Int }
 
@@ -56,33 +58,55 @@ fn limit_text(limit: Int) -> Text {
 }
 
 pub fn Case.layouts(self) -> List<Found> {
-  var starts: List<List<Text>> = [[]]
-  for marks in @marks {
-    rows = fillings(marks).filter(row => @may_become_legal([row]))
-    starts = starts
-      .flat_map(start => rows.map(row => start + [row]))
-      .filter(start => @may_become_legal(start))
+  var rows = copy @marks, found = List<Found>()
+  @fill(edit rows, cells_with(@marks, '.'), edit found)
+  found
+}
+
+// Tries both symbols in each of the open cells. It only gives up early to save time, and `judge`
+// has the last word.
+fn Case.fill(self, edit rows: List<Text>, open: [Cell], edit found: List<Found>) {
+  (y, x) = open.first() else {
+    if @judge(rows) is some(layout) { found.push(layout) }
+    return
   }
 
-  starts.filter_map(rows => @judge(rows))
+  row = rows[y]
+  nearby = [(y, x), (y, x - 1), (y - 1, x), (y, x - 2), (y - 2, x)]
+  for symbol in ["?", "_"] {
+    rows[y] = "{row[..x]}{symbol}{row[x + 1..]}"
+    if not nearby.any(cell => @is_hopeless(rows, cell)) { @fill(edit rows, open[1..], edit found) }
+  }
+
+  rows[y] = row
 }
 
-fn fillings(marks: Str) -> List<Text> {
-  (before, some(after)) = marks.cut('.') else return [marks]
-  fillings("{before}?{after}") + fillings("{before}_{after}")
+// Whether this cell breaks a rule, however the open cells are filled.
+fn Case.is_hopeless(self, rows: [Text], cell: Cell) -> Bool {
+  (y, x) = cell
+  match symbol_at(rows, cell) else '#' {
+    '?' => not (may_be_letter(rows, (y, x + 1)) and may_be_letter(rows, (y, x + 2)))
+      and not (may_be_letter(rows, (y + 1, x)) and may_be_letter(rows, (y + 2, x)))
+      and not @may_be_empty(cell)
+    '_' => not [(y, x - 1), (y, x + 1), (y - 1, x), (y + 1, x)].any(
+      next => may_be_letter(rows, next)
+    ) or steps.any(step => @has_bad_word_up_to(rows, cell, step))
+    else => false
+  }
 }
 
-// Whether a layout's first rows are legal so far. Words down may still grow or begin, so the last
-// row's letters and the last two rows' clue squares don't need a word yet.
-fn Case.may_become_legal(self, rows: [Text]) -> Bool {
-  found = words(rows)
-  letters = cells_with(rows[..rows.size - 1], '_')
-  clues = cells_with(rows[..max(rows.size - 2, 0)], '?')
-  found.all(word => symbol_at(rows, word.before) == '?' and word.cells.size <= @longest)
-    and found.all(word => word.cells.size >= @shortest or word.after.0 == rows.size)
-    and letters.all(letter => found.any(word => word.cells.has(letter)))
-    and clues.all(clue => @may_be_empty(clue) or found.any(word => word.before == clue))
+fn Case.has_bad_word_up_to(self, rows: [Text], last: Cell, step: Cell) -> Bool {
+  ((y, x), (dy, dx)) = (last, step)
+  var size = 1
+  while symbol_at(rows, (y - size * dy, x - size * dx)) == '_' { size += 1 }
+  if size == 1 { return false }
+
+  symbol_at(rows, (y - size * dy, x - size * dx)) != '?'
+    or size > @longest
+    or (size < @shortest and not may_be_letter(rows, (y + dy, x + dx)))
 }
+
+fn may_be_letter(rows: [Text], cell: Cell) -> Bool { symbol_at(rows, cell) is some('_' | '.') }
 
 fn Case.judge(self, rows: [Text]) -> Found? {
   found = words(rows)
@@ -121,7 +145,7 @@ fn cells_with(rows: [Text], symbol: u8) -> List<Cell> {
 fn words(rows: [Text]) -> List<Word> {
   var found = List<Word>()
   for first in cells_with(rows, '_') {
-    for (dy, dx) in [(0, 1), (1, 0)] {
+    for (dy, dx) in steps {
       var word = Word { cells: [], before: (first.0 - dy, first.1 - dx), after: first }
       if symbol_at(rows, word.before) == '_' { continue }
       while symbol_at(rows, word.after) == '_' {
@@ -141,9 +165,10 @@ fn words(rows: [Text]) -> List<Word> {
 // its totals, so that they rule out some layouts and not others.
 pub fn random_case(seed: Int) -> Case {
   var rng = random.new(seed)
-  var case = random_grid(edit rng), found = case.layouts()
+  has_block = rng.chance(0.35)
+  var case = random_grid(edit rng, has_block), found = case.layouts()
   while found.size < 3 and rng.chance(0.97) {
-    case = random_grid(edit rng)
+    case = random_grid(edit rng, has_block)
     found = case.layouts()
   }
 
@@ -165,21 +190,53 @@ pub fn random_case(seed: Int) -> Case {
   case
 }
 
-fn random_grid(edit rng: random.Rng) -> Case {
-  width = rng.between(1, 8)
-  height = rng.between(3, 25 / max(width, 3))
-  symbols = ".".repeat(30) + "###?_"
-  var case = Case { marks: List.filled(height, ""), shortest: [1, 2, 2, 3, 3, 4][rng.below(6)] }
-  for edit row in case.marks {
-    for _ in 0..width { row.push(symbols[rng.below(symbols.size)]) }
+fn random_grid(edit rng: random.Rng, has_block: Bool) -> Case {
+  marks = if has_block {
+    width = rng.between(5, 8)
+    height = rng.between(5, min(56 / width, 8))
+    marks_with_block(edit rng, width, height)
+  } else {
+    scattered_marks(edit rng)
   }
 
-  if rng.chance(0.5) { case.marks[0] = "#" + case.marks[0][1..] }
+  var case = Case { marks, shortest: [1, 2, 2, 3, 3, 4][rng.below(6)] }
   if rng.chance(0.5) { case.longest = case.shortest + rng.below(4) }
 
   // With empty clue squares, a larger grid has too many layouts to list.
-  case.allows_empty_clues = width * height <= 16 and rng.chance(0.2)
+  case.allows_empty_clues = marks.size * marks[0].size <= 16 and rng.chance(0.2)
   case
+}
+
+fn scattered_marks(edit rng: random.Rng) -> List<Text> {
+  width = rng.between(1, 8)
+  height = rng.between(3, 25 / max(width, 3))
+  var marks = random_rows(edit rng, width, height, ".".repeat(30) + "###?_")
+  if rng.chance(0.5) { marks[0] = "#" + marks[0][1..] }
+  marks
+}
+
+// The picture is one block, which is usually clear of all four edges.
+fn marks_with_block(edit rng: random.Rng, width: Size, height: Size) -> List<Text> {
+  (across, down) = (rng.between(2, 3), rng.between(2, 3))
+  margin = Int(rng.chance(0.9))
+  left = rng.between(margin, width - across - margin)
+  top = rng.between(margin, height - down - margin)
+
+  var marks = random_rows(edit rng, width, height, ".".repeat(60) + "?_")
+  for edit row in marks[top..top + down] {
+    row = "{row[..left]}{"#".repeat(across)}{row[left + across..]}"
+  }
+
+  marks
+}
+
+fn random_rows(edit rng: random.Rng, width: Size, height: Size, symbols: Str) -> List<Text> {
+  var rows: List<Text> = List.filled(height, "")
+  for edit row in rows {
+    for _ in 0..width { row.push(symbols[rng.below(symbols.size)]) }
+  }
+
+  rows
 }
 
 test "the model finds the layouts of a strip that was worked out by hand" {
@@ -192,10 +249,21 @@ test "the model keeps a fixed answer as a whole word" {
   expect Case { marks: ["......."], answers }.layouts().map(found => found.rows[0]) == ["??__?__"]
 }
 
-test "many random cases have several layouts, and some have none" {
+// Whether there's a block of picture, at least 2 × 2, and no picture at any edge.
+fn Case.has_inner_block(self) -> Bool {
+  picture = cells_with(@marks, '#')
+  picture.all(((y, x)) => 0 < y < @marks.size - 1 and 0 < x < @marks[0].size - 1)
+    and picture.any(((y, x)) => [(y, x + 1), (y + 1, x), (y + 1, x + 1)].all(at => picture.has(at)))
+}
+
+test "many random cases have several layouts, even with answers or a picture in the middle" {
   set_time_limit(120s)
   drawn = List.filled_by(100, seed => random_case(seed))
   counts = drawn.map(case => case.layouts().size)
   expect counts.count(count => count >= 3) >= 30 and counts.has(0)
-  expect drawn.count(case => case.answers.size > 0 and case.layouts().size >= 2) >= 10
+
+  telling = drawn.filter(case => case.layouts().size >= 2)
+  expect telling.count(case => case.answers.size > 0) >= 10
+  expect telling.count(case => case.has_inner_block()) >= 10
+  expect telling.count(case => case.has_inner_block() and case.answers.size > 0) >= 3
 }
