@@ -216,7 +216,7 @@ fn scattered_marks(edit rng: random.Rng) -> List<Text> {
 }
 
 // The picture is one block, which is usually clear of all four edges.
-fn marks_with_block(edit rng: random.Rng, width: Size, height: Size) -> List<Text> {
+pub fn marks_with_block(edit rng: random.Rng, width: Size, height: Size) -> List<Text> {
   (across, down) = (rng.between(2, 3), rng.between(2, 3))
   margin = Int(rng.chance(0.9))
   left = rng.between(margin, width - across - margin)

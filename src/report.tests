@@ -1,6 +1,8 @@
+import random
+import /test/recount
 import ./diagram { Diagram }
 import ./helpers { puzzle_of }
-import ./model { Case, Cell }
+import ./model { Case, Cell, Fixed }
 import ./samples { best_layouts }
 
 fn report_on(written: Str) -> Text {
@@ -101,4 +103,40 @@ test "the report shows the model's totals and forced squares, and the answers' l
     expected = expected_drawing(case, ((y, x)) => "{Char(found.rows[y][x])}").join("|")
     sections[3][1..].join("|").replace(">", "?").replace("v", "?").replace("+", "?") == expected
   })
+}
+
+test "the independent counter agrees on the model's puzzles" (seed: Int) {
+  written = model.random_case(seed).file()
+  expect recount.gist(report_on(written)) == recount.expected_gist(written)
+}
+
+// Makes a puzzle that's too large for the model. Its answer is in the last row, clear of any marks.
+fn medium_case(seed: Int) -> Case {
+  var rng = random.new(seed)
+  (width, height) = [(6, 11), (7, 10), (8, 8), (10, 7), (11, 6)][rng.below(5)]
+  marks = model.marks_with_block(edit rng, width, height - 1) + [".".repeat(width)]
+  var case = Case { marks, allows_empty_clues: rng.chance(0.5) }
+  if rng.chance(0.3) { case.shortest = 3 }
+  if rng.chance(0.5) { case.longest = rng.between(5, 7) }
+  if rng.chance(0.5) { case.most_singles = rng.between(10, 20) }
+  if rng.chance(0.3) { case.fewest_clues = rng.between(16, 19) }
+  if rng.chance(0.5) { case.most_clues = rng.between(19, 22) }
+  if rng.chance(0.5) {
+    case.answers = [Fixed { first: (height - 1, rng.between(1, 3)), is_down: false, size: 3 }]
+  }
+
+  case
+}
+
+test "and on puzzles that are too large for the model" {
+  set_time_limit(120s)
+  var telling = 0
+  for seed in 0..30 {
+    written = medium_case(seed).file()
+    expected = recount.expected_gist(written)
+    expect recount.gist(report_on(written)) == expected
+    telling += Int(expected.any(line => line.contains(".")))
+  }
+
+  expect telling >= 10
 }

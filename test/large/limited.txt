@@ -1,0 +1,16 @@
+length 3..8
+max-singles 20
+####......
+####......
+####......
+####......
+..........
+..........
+..........
+..........
+..........
+..........
+..........
+..........
+..........
+..........
