@@ -18,17 +18,27 @@ pub fn Layout.introduces(self, at: Position, direction: Direction) -> Bool {
 }
 
 pub fn Layout.clues(self) -> Int {
+  claim result == @clue_total()
+
   @squares.rows.sum(row => row.count(square => square is :clue))
 }
 
 pub fn Layout.singles(self) -> Int {
-  @squares.positions().count(at => {
-    @has_letter(at) and @is_in_word(at, :across) != @is_in_word(at, :down)
-  })
+  claim result == @single_total()
+
+  var singles = 0
+  for row in 0..@squares.height() {
+    for column in 0..@squares.width {
+      at = Position { row, column }
+      singles += Int(@has_letter(at) and @is_in_word(at, :across) != @is_in_word(at, :down))
+    }
+  }
+
+  singles
 }
 
 pub fn Layout.is_legal(self, puzzle: Puzzle) -> Bool {
-  claim if result { @keeps_promises(puzzle) }
+  claim result == @keeps_promises(puzzle)
 
   @matches_marks(puzzle)
     and @has_legal_words(puzzle)
@@ -39,7 +49,7 @@ pub fn Layout.is_legal(self, puzzle: Puzzle) -> Bool {
 }
 
 fn Layout.matches_marks(self, puzzle: Puzzle) -> Bool {
-  claim if result { @keeps_picture(puzzle) }
+  claim result == @keeps_marks(puzzle)
 
   @squares.width == puzzle.marks.width
     and @squares.height() == puzzle.marks.height()
@@ -49,7 +59,7 @@ fn Layout.matches_marks(self, puzzle: Puzzle) -> Bool {
 }
 
 fn Layout.has_legal_words(self, puzzle: Puzzle) -> Bool {
-  claim if result { @every_word_is_legal(puzzle) }
+  claim result == @every_word_is_legal(puzzle)
 
   lengths = puzzle.limits.word_length
   @squares.rows.all(row => runs.is_legal_line(row, lengths))
@@ -57,7 +67,7 @@ fn Layout.has_legal_words(self, puzzle: Puzzle) -> Bool {
 }
 
 fn Layout.has_no_stray_letter(self) -> Bool {
-  claim if result { @every_letter_is_in_a_word() }
+  claim result == @every_letter_is_in_a_word()
 
   every row in 0..@squares.height() {
     every column in 0..@squares.width {
@@ -68,27 +78,39 @@ fn Layout.has_no_stray_letter(self) -> Bool {
 }
 
 fn Layout.has_answer(self, answer: Answer) -> Bool {
-  claim if result { @is_whole_word(answer) }
+  claim result == @is_whole_word(answer)
 
   size = answer.letters.size
   every index in -1..=size { @has_letter(answer.position(index)) == (0 <= index < size) }
 }
 
 fn Layout.has_no_stray_clue(self, puzzle: Puzzle) -> Bool {
-  @squares.positions().filter(at => @squares.get(at) == :clue).all(at => {
-    @introduces(at, :across) or @introduces(at, :down) or puzzle.may_be_empty(at)
-  })
+  claim result == @every_clue_has_a_purpose(puzzle)
+
+  every row in 0..@squares.height() {
+    every column in 0..@squares.width {
+      at = Position { row, column }
+      @squares.get(at) != :clue
+        or @introduces(at, :across)
+        or @introduces(at, :down)
+        or puzzle.may_be_empty(at)
+    }
+  }
 }
 
 fn Layout.is_within(self, limits: Limits) -> Bool {
+  claim result == @keeps_limits(limits)
+
   limits.clues.allows(@clues()) and limits.allows_singles(@singles())
 }
 
-// What SPEC.md promises of an offered layout.
+// What SPEC.md and NOTES.md promise of a layout. It uses none of the code above.
 pub spec fn Layout.keeps_promises(self, puzzle: Puzzle) -> Bool {
   @every_word_is_legal(puzzle)
     and @every_letter_is_in_a_word()
-    and @keeps_picture(puzzle)
+    and @every_clue_has_a_purpose(puzzle)
+    and @keeps_marks(puzzle)
+    and @keeps_limits(puzzle.limits)
     and every answer in puzzle.answers { @is_whole_word(answer) }
 }
 
@@ -119,12 +141,60 @@ spec fn Layout.every_letter_is_in_a_word(self) -> Bool {
   }
 }
 
-spec fn Layout.keeps_picture(self, puzzle: Puzzle) -> Bool {
+spec fn is_edge_or_picture(puzzle: Puzzle, row: Int, column: Int) -> Bool {
+  marks = puzzle.marks
+  not (0 <= row < marks.rows.size and 0 <= column < marks.width)
+    or marks.rows[row][column] == :picture
+}
+
+// Each clue square has a word directly after it, or is where the puzzle lets one be empty.
+spec fn Layout.every_clue_has_a_purpose(self, puzzle: Puzzle) -> Bool {
+  every row in 0..@squares.rows.size {
+    every column in 0..@squares.width {
+      if @squares.rows[row][column] == :clue and puzzle.limits.empty_clues == :corners {
+        (@is_letter_at(row, column + 1) and @is_letter_at(row, column + 2))
+          or (@is_letter_at(row + 1, column) and @is_letter_at(row + 2, column))
+          or (is_edge_or_picture(puzzle, row - 1, column)
+            and is_edge_or_picture(puzzle, row, column - 1))
+      }
+    }
+  }
+}
+
+pub spec fn Layout.clue_total(self) -> Int {
+  range_list(0, @squares.rows.size).sum(row => @squares.rows[row].count_of(:clue))
+}
+
+spec fn Layout.words_through(self, row: Int, column: Int) -> Int {
+  if not @is_letter_at(row, column) { return 0 }
+  Int(@is_letter_at(row, column - 1) or @is_letter_at(row, column + 1))
+    + Int(@is_letter_at(row - 1, column) or @is_letter_at(row + 1, column))
+}
+
+pub spec fn Layout.single_total(self) -> Int {
+  range_list(0, @squares.rows.size).sum(row => {
+    range_list(0, @squares.width).count(column => @words_through(row, column) == 1)
+  })
+}
+
+spec fn Layout.keeps_limits(self, limits: Limits) -> Bool {
+  limits.clues.least <= @clue_total() <= (limits.clues.most else @clue_total())
+    and @single_total() <= (limits.max_singles else @single_total())
+}
+
+// The picture is exactly where it was marked, and each ? is a clue square and each _ a letter.
+spec fn Layout.keeps_marks(self, puzzle: Puzzle) -> Bool {
   @squares.width == puzzle.marks.width
     and @squares.rows.size == puzzle.marks.rows.size
     and every row in 0..@squares.rows.size {
       every column in 0..@squares.width {
-        (@squares.rows[row][column] == :picture) == (puzzle.marks.rows[row][column] == :picture)
+        square = @squares.rows[row][column]
+        match puzzle.marks.rows[row][column] {
+          :open => square != :picture
+          :picture => square == :picture
+          :clue => square == :clue
+          :letter => square == :letter
+        }
       }
     }
 }
