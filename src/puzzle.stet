@@ -53,6 +53,41 @@ pub type Puzzle {
   pub readonly letters: Map<Position, Char> = Map(),
   pub limits: Limits,
 }
+  // Each answer's own letters stand in its squares, with no room for it to grow at either end.
+  claim every answer in @answers {
+    answer.is_written_in(@letters) and answer.is_marked_in(@marks)
+  }
+
+  // There are no other letters.
+  claim every at, _ in @letters {
+    any answer in @answers { answer.covers(at) }
+  }
+
+// How far along the answer's line `at` is, counting from its first letter. It's none off that line.
+pub spec fn Answer.index_of(self, at: Position) -> Int? {
+  match @direction {
+    :across => if at.row == @start.row { at.column - @start.column } else { none }
+    :down => if at.column == @start.column { at.row - @start.row } else { none }
+  }
+}
+
+pub spec fn Answer.letter_at(self, at: Position) -> Char? { @letters.get(try @index_of(at)) }
+
+pub spec fn Answer.covers(self, at: Position) -> Bool { @letter_at(at) is not none }
+
+spec fn Answer.is_written_in(self, letters: Map<Position, Char>) -> Bool {
+  every at: Position {
+    if @covers(at) { letters.get(at) == @letter_at(at) }
+  }
+}
+
+spec fn Answer.is_marked_in(self, marks: Grid<Mark>) -> Bool {
+  every at: Position {
+    (if @covers(at) { marks.get(at) == :letter })
+      and (if @index_of(at) == -1 { marks.get(at) == :clue })
+      and if @index_of(at) == @letters.size { (marks.get(at) else :picture) is :clue | :picture }
+  }
+}
 
 pub fn Puzzle.new(take marks: Grid<Mark>, limits: Limits) -> Puzzle { Puzzle { marks, limits } }
 
@@ -73,25 +108,55 @@ pub fn Puzzle.add_answer(edit self, take answer: Answer) {
     if (old self).mark(at) != :open { @mark(at) == (old self).mark(at) }
   }
 
+  // It fixes no squares but its own, and those at its ends.
+  claim every at: Position {
+    @mark(at) == (old self).mark(at)
+      or ((old answer).index_of(at) is some(index) and -1 <= index <= (old answer).letters.size)
+  }
+
   claim if fails { identical(self, old self) } else { @answers == old @answers + [old answer] }
 
   if @clash(answer) is some(clash) { fail clash }
 
-  @mark_if_open(answer.position(-1), :clue)
-  @mark_if_open(answer.position(answer.letters.size), :clue)
+  mark_if_open(edit @marks, answer.position(-1), :clue)
+  mark_if_open(edit @marks, answer.position(answer.letters.size), :clue)
+  spec with_ends = @marks
   for index, letter in answer.letters {
-    @mark_if_open(answer.position(index), :letter)
+    invariant every at: Position {
+      if answer.index_of(at) is some(done) and 0 <= done < index {
+        @marks.get(at) == :letter and @letters.get(at) == answer.letters[done]
+      } else {
+        @marks.get(at) == with_ends.get(at) and @letters.get(at) == (old @letters).get(at)
+      }
+    }
+
+    mark_if_open(edit @marks, answer.position(index), :letter)
     @letters[answer.position(index)] = letter
   }
 
   @answers.push(answer)
 }
 
-fn Puzzle.mark_if_open(edit self, at: Position, mark: Mark) {
-  if @mark(at) is :open { @marks.set(at, mark) }
+fn mark_if_open(edit marks: Grid<Mark>, at: Position, mark: Mark) {
+  claim every other: Position {
+    before = (old marks).get(other)
+    marks.get(other) == if other == at and before == :open { some(mark) } else { before }
+  }
+
+  if marks.get(at) == :open { marks.set(at, mark) }
 }
 
 fn Puzzle.clash(self, answer: Answer) -> Clash? {
+  claim every at: Position {
+    if result is none {
+      (if answer.letter_at(at) is some(letter) {
+        @mark(at) is :open | :letter and (@letters.get(at) else letter) == letter
+      })
+        and (if answer.index_of(at) == -1 { @mark(at) is :open | :clue })
+        and if answer.index_of(at) == answer.letters.size { @mark(at) != :letter }
+    }
+  }
+
   size = answer.letters.size
   if not @marks.contains(answer.start) or not @marks.contains(answer.position(size - 1)) {
     return :outside

@@ -46,11 +46,26 @@ fn forced_section(puzzle: Puzzle, census: Census) -> Text {
   open = puzzle.marks.positions().filter(at => puzzle.mark(at) is :open)
   forced = open.count(at => census.agreed.has(at))
   "Forced squares: {forced} of {open.size} open\n"
-    + drawing(puzzle, at => forced_cell(puzzle.mark(at), census.agreed.get(at)))
+    + drawing(puzzle, at => forced_cell(puzzle, census, at))
 }
 
-fn forced_cell(mark: Mark, agreed: Square?) -> Text {
-  match (mark, agreed) {
+// Whether the cell has the letter of each answer that passes through it.
+spec fn shows_answers(cell: Str, puzzle: Puzzle, at: Position) -> Bool {
+  every answer in puzzle.answers {
+    if answer.letter_at(at) is some(letter) { cell == "{letter}" }
+  }
+}
+
+fn forced_cell(puzzle: Puzzle, census: Census, at: Position) -> Text {
+  claim shows_answers(result, puzzle, at)
+
+  // An open square is marked forced exactly if the census found that the layouts agree on it.
+  claim (result == "[?]") == (puzzle.mark(at) == :open and census.agreed.get(at) == :clue)
+  claim (result == "[_]") == (puzzle.mark(at) == :open and census.agreed.get(at) == :letter)
+
+  if puzzle.letters.get(at) is some(letter) { return "{letter}" }
+  mark = puzzle.mark(at)
+  match (mark, census.agreed.get(at)) {
     (:open, some(:clue)) => "[?]"
     (:open, some(:letter)) => "[_]"
     else => "{mark.symbol}"
@@ -70,10 +85,13 @@ fn sample_section(puzzle: Puzzle, sample: Layout, number: Int) -> Text {
   clues = sample.clues().with_noun("clue square", "clue squares")
   singles = sample.singles().with_noun("letter", "letters")
   "Sample {number}: {clues}, {singles} in only one word\n"
-    + drawing(puzzle, at => sample_cell(sample, at))
+    + drawing(puzzle, at => sample_cell(puzzle, sample, at))
 }
 
-fn sample_cell(sample: Layout, at: Position) -> Text {
+fn sample_cell(puzzle: Puzzle, sample: Layout, at: Position) -> Text {
+  claim shows_answers(result, puzzle, at)
+
+  if puzzle.letters.get(at) is some(letter) { return "{letter}" }
   match sample.squares.rows[at.row][at.column] {
     :picture => "#"
     :letter => "_"
@@ -88,15 +106,11 @@ table arrow(across: Bool, down: Bool) -> Str {
   false | false => "?"
 }
 
-// Draws the grid with its rows and columns numbered, and the fixed answers written in.
+// Draws the grid with its rows and columns numbered.
 fn drawing(puzzle: Puzzle, cell_at: fn(Position) -> Text) -> Text {
   var lines = drawn_row(puzzle, "", List.filled_by(puzzle.marks.width, column => "{column + 1}"))
   for row in 0..puzzle.marks.height() {
-    cells = List.filled_by(puzzle.marks.width, column => {
-      at = Position { row, column }
-      if puzzle.letters.get(at) is some(letter) { "{letter}" } else { cell_at(at) }
-    })
-
+    cells = List.filled_by(puzzle.marks.width, column => cell_at(Position { row, column }))
     lines.add(drawn_row(puzzle, "{row + 1}", cells))
   }
 
