@@ -5,6 +5,10 @@ pub type Square = picture | clue | letter
 
 pub type Direction = across | down
 
+pub spec fn Direction.other(self) -> Direction {
+  if self == :across { :down } else { :across }
+}
+
 // Rows and columns count from 0. A position may be outside the grid.
 pub data Position { row: Int, column: Int }
 
@@ -37,6 +41,17 @@ pub fn Grid.get<T: Copy>(self, at: Position) -> T? {
   if @contains(at) { @rows[at.row][at.column] } else { none }
 }
 
+// The item at `index` in the row or the column numbered `line`. It's none outside the grid.
+pub spec fn Grid.along<T: Copy>(self, direction: Direction, line: Int, index: Int) -> T? {
+  (row, column) = if direction == :across { (line, index) } else { (index, line) }
+  if 0 <= row < @rows.size and 0 <= column < @width { @rows[row][column] } else { none }
+}
+
+// The number of squares in each line that runs in this direction.
+pub spec fn Grid.extent(self, direction: Direction) -> Int {
+  if direction == :across { @width } else { @rows.size }
+}
+
 pub fn Grid.set(edit self, at: Position, take value: T) {
   require @contains(at)
 
@@ -61,6 +76,8 @@ pub fn Grid.positions(self) -> List<Position> {
 
 // Returns a grid of the same shape, which has `value_at(position)` at each position.
 pub fn Grid.map_positions<T, U>(self, value_at: fn(Position) -> U) -> Grid<U> {
+  claim result.width == @width and result.rows.size == @rows.size
+
   var mapped = Grid<U>(@width)
   for row in 0..@height() {
     mapped.add_row(List.filled_by(@width, column => value_at(Position { row, column })))

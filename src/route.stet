@@ -4,7 +4,9 @@
 // alike. So a grid that's wider than it's tall is swept on its side, and in the sweep's modules
 // "row", "column", "across" and "down" are as the sweep sees them.
 import ./grid { Direction, Grid, Position, Square }
-import ./puzzle { Puzzle, allows }
+import ./puzzle { Mark, Puzzle, allows }
+
+part proofs/route
 
 pub data Stop {
   position: Position,  // This is the position in the puzzle's own grid.
@@ -13,11 +15,13 @@ pub data Stop {
   room_across: Size,      // At most this many letters can follow directly in the row.
   room_down: Size,
   may_be_empty: Bool,
-}
+} where choices is [_] or (choices is [first, second] and first != second)
 
 // The route includes a square beyond the end of each row and column. Those count as picture, so
 // they end the words that reach the edge.
 pub fn plan(puzzle: Puzzle) -> List<Stop> {
+  claim is_route(result, puzzle)
+
   marks = puzzle.marks
   is_upright = marks.width <= marks.height()
   across: Direction = if is_upright { :across } else { :down }
@@ -26,8 +30,12 @@ pub fn plan(puzzle: Puzzle) -> List<Stop> {
   rooms_down = rooms(puzzle, down)
 
   var stops = List<Stop>()
-  for row in 0..=max(marks.width, marks.height()) {
-    for column in 0..=min(marks.width, marks.height()) {
+  for row in 0..max(marks.width, marks.height()) + 1 {
+    invariant stops.size == step_at(puzzle, row, 0) and begins_route(stops, puzzle)
+
+    for column in 0..min(marks.width, marks.height()) + 1 {
+      invariant stops.size == step_at(puzzle, row, column) and begins_route(stops, puzzle)
+
       position = Position { row: 0, column: 0 }.moved(down, row).moved(across, column)
       stops.push(Stop {
         position,
@@ -45,11 +53,24 @@ pub fn plan(puzzle: Puzzle) -> List<Stop> {
 
 // Returns, for each square, how many squares in a row after it may hold letters.
 fn rooms(puzzle: Puzzle, direction: Direction) -> Grid<Size> {
+  claim are_rooms_from(result, puzzle, direction, 0, 0)
+
   var found: Grid<Size> = puzzle.marks.map_positions(_ => 0)
-  for at in reverse found.positions() {
-    next = at.moved(direction, 1)
-    if found.get(next) is some(room) and allows(puzzle.mark(next), :letter) {
-      found.set(at, room + 1)
+  for row in reverse 0..found.height() {
+    invariant are_rooms_from(found, puzzle, direction, row, 0)
+
+    for column in reverse 0..found.width {
+      invariant are_rooms_from(found, puzzle, direction, row, column)
+
+      at = Position { row, column }
+      next = at.moved(direction, 1)
+      room = if allows(puzzle.mark(next), :letter) {
+        found.rows[next.row][next.column] + 1
+      } else {
+        0
+      }
+
+      found.set(at, room)
     }
   }
 

@@ -1,0 +1,87 @@
+// What makes a list of stops a puzzle's route.
+part of route
+
+// The direction, in the puzzle's own grid, in which the sweep's rows run.
+pub spec fn heading(puzzle: Puzzle) -> Direction {
+  if puzzle.marks.width <= puzzle.marks.rows.size { :across } else { :down }
+}
+
+// The last row and the last column are the ones beyond the edge.
+pub spec fn last_row(puzzle: Puzzle) -> Int { puzzle.marks.extent(heading(puzzle).other()) }
+
+pub spec fn last_column(puzzle: Puzzle) -> Int { puzzle.marks.extent(heading(puzzle)) }
+
+pub spec fn step_at(puzzle: Puzzle, row: Int, column: Int) -> Int {
+  row * (last_column(puzzle) + 1) + column
+}
+
+pub spec fn mark_at(puzzle: Puzzle, row: Int, column: Int) -> Mark {
+  puzzle.marks.along(heading(puzzle), row, column) else :picture
+}
+
+pub spec fn may_be_empty_at(puzzle: Puzzle, row: Int, column: Int) -> Bool {
+  puzzle.limits.empty_clues == :anywhere
+    or (mark_at(puzzle, row - 1, column) == :picture
+      and mark_at(puzzle, row, column - 1) == :picture)
+}
+
+pub spec fn Stop.row(self, puzzle: Puzzle) -> Int {
+  if heading(puzzle) == :across { @position.row } else { @position.column }
+}
+
+// Whether the stop is in the grid or just beyond it, and all that it says of its square is true.
+pub spec fn Stop.fits(self, puzzle: Puzzle) -> Bool {
+  row = @row(puzzle)
+  0 <= row <= last_row(puzzle)
+    and @column <= last_column(puzzle)
+    and @column == (if heading(puzzle) == :across { @position.column } else { @position.row })
+    and (every square: Square {
+      @choices.has(square) == allows(mark_at(puzzle, row, @column), square)
+    })
+    and not allows(mark_at(puzzle, row, @column + @room_across + 1), :letter)
+    and not allows(mark_at(puzzle, row + @room_down + 1, @column), :letter)
+    and @may_be_empty == may_be_empty_at(puzzle, row, @column)
+}
+
+spec fn begins_route(stops: [Stop], puzzle: Puzzle) -> Bool {
+  every step, stop in stops {
+    stop.fits(puzzle) and step == step_at(puzzle, stop.row(puzzle), stop.column)
+  }
+}
+
+pub spec fn is_route(stops: [Stop], puzzle: Puzzle) -> Bool {
+  begins_route(stops, puzzle) and stops.size == step_at(puzzle, last_row(puzzle) + 1, 0)
+}
+
+// Whether no letter can come directly after the room of this square, or of any later one.
+spec fn are_rooms_from(
+  found: Grid<Size>,
+  puzzle: Puzzle,
+  direction: Direction,
+  first_row: Int,
+  first_column: Int,
+) -> Bool {
+  found.width == puzzle.marks.width
+    and found.rows.size == puzzle.marks.rows.size
+    and every row in 0..found.rows.size {
+      every column in 0..found.width {
+        (line, index) = if direction == :across { (row, column) } else { (column, row) }
+        beyond = puzzle.marks.along(direction, line, index + found.rows[row][column] + 1)
+        (row, column) < (first_row, first_column) or not allows(beyond else :picture, :letter)
+      }
+    }
+}
+
+pub proof fn visits(stops: [Stop], puzzle: Puzzle, row: Int, column: Int) {
+  require is_route(stops, puzzle), 0 <= row <= last_row(puzzle), 0 <= column <= last_column(puzzle)
+
+  spec step = step_at(puzzle, row, column)
+  claim 0 <= step < stops.size and stops[step].row(puzzle) == row and stops[step].column == column
+}
+
+pub proof fn visits_once(stops: [Stop], puzzle: Puzzle) {
+  require is_route(stops, puzzle)
+  claim every later in 0..stops.size {
+    every earlier in 0..later { stops[earlier].position != stops[later].position }
+  }
+}
