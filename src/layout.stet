@@ -1,7 +1,10 @@
 // Finished layouts, and the check that each one has to pass before it's offered.
+import ./bounds { Bounds }
 import ./grid { Direction, Grid, Position, Square }
 import ./puzzle { Answer, Limits, Puzzle, allows }
 import ./runs
+
+part proofs/layout
 
 pub data Layout { squares: Grid<Square> }
 
@@ -114,7 +117,7 @@ pub spec fn Layout.keeps_promises(self, puzzle: Puzzle) -> Bool {
     and every answer in puzzle.answers { @is_whole_word(answer) }
 }
 
-spec fn Layout.every_word_is_legal(self, puzzle: Puzzle) -> Bool {
+pub spec fn Layout.every_word_is_legal(self, puzzle: Puzzle) -> Bool {
   lengths = puzzle.limits.word_length
   (every row in @squares.rows { runs.words_are_legal(row, lengths) })
     and every column in 0..@squares.width {
@@ -128,7 +131,7 @@ spec fn Layout.is_letter_at(self, row: Int, column: Int) -> Bool {
     and @squares.rows[row][column] == :letter
 }
 
-spec fn Layout.every_letter_is_in_a_word(self) -> Bool {
+pub spec fn Layout.every_letter_is_in_a_word(self) -> Bool {
   every row in 0..@squares.rows.size {
     every column in 0..@squares.width {
       if @is_letter_at(row, column) {
@@ -148,7 +151,7 @@ spec fn is_edge_or_picture(puzzle: Puzzle, row: Int, column: Int) -> Bool {
 }
 
 // Each clue square has a word directly after it, or is where the puzzle lets one be empty.
-spec fn Layout.every_clue_has_a_purpose(self, puzzle: Puzzle) -> Bool {
+pub spec fn Layout.every_clue_has_a_purpose(self, puzzle: Puzzle) -> Bool {
   every row in 0..@squares.rows.size {
     every column in 0..@squares.width {
       if @squares.rows[row][column] == :clue and puzzle.limits.empty_clues == :corners {
@@ -177,13 +180,13 @@ pub spec fn Layout.single_total(self) -> Int {
   })
 }
 
-spec fn Layout.keeps_limits(self, limits: Limits) -> Bool {
+pub spec fn Layout.keeps_limits(self, limits: Limits) -> Bool {
   limits.clues.least <= @clue_total() <= (limits.clues.most else @clue_total())
     and @single_total() <= (limits.max_singles else @single_total())
 }
 
 // The picture is exactly where it was marked, and each ? is a clue square and each _ a letter.
-spec fn Layout.keeps_marks(self, puzzle: Puzzle) -> Bool {
+pub spec fn Layout.keeps_marks(self, puzzle: Puzzle) -> Bool {
   @squares.width == puzzle.marks.width
     and @squares.rows.size == puzzle.marks.rows.size
     and every row in 0..@squares.rows.size {

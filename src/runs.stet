@@ -2,6 +2,8 @@
 import ./bounds { Bounds }
 import ./grid { Square }
 
+part proofs/runs
+
 // A letter with no neighbor in a line isn't a word in that direction.
 pub const shortest_word = 2
 
