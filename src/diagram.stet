@@ -56,8 +56,8 @@ fn Layer.add_links(edit self, nodes: Map<Frontier, Reach>, limits: Limits) -> Ma
   var next_nodes = Map<Frontier, Reach>()
   for before, reach in nodes {
     for square in @stop.choices {
-      var after = copy before, link: Link? = none
-      if after.place(square, @stop, limits) is some(singles) {
+      var link: Link? = none
+      if before.after(square, @stop, limits) is some((after, singles)) {
         onward = reach.after(square, singles)
         if limits.allows_singles(onward.fewest_singles)
             and not limits.clues.is_exceeded_by(onward.clues.start) {

@@ -2,9 +2,12 @@
 // same frontier can be finished in the same ways, apart from the limits on their totals.
 import ./bounds { Bounds }
 import ./grid { Square }
-import ./puzzle { Limits }
-import ./route { Stop }
+import ./layout { Layout }
+import ./puzzle { Limits, Puzzle }
+import ./route { Stop, heading, last_column, last_row }
 import ./runs { Run }
+
+part proofs/frontier
 
 // A row or a column, as far as it has been swept. `owes_word` means that a square has no word
 // unless this run becomes one. In a row that's the run's clue square, and the debt can still pass
@@ -15,7 +18,16 @@ pub type Frontier { row: Line = Line {}, columns: List<Line> }
 
 // Returns the frontier before the first of these stops.
 pub fn Frontier.new(stops: [Stop]) -> Frontier {
+  claim result.is_blank(stops[stops.size - 1].column + 1)
+
   Frontier { columns: List.filled(stops[stops.size - 1].column + 1, Line {}) }
+}
+
+// Returns the frontier after this square, and the singles that it reveals.
+pub fn Frontier.after(self, square: Square, stop: Stop, limits: Limits) -> (Frontier, u8)? {
+  var after = copy self
+  singles = try after.place(square, stop, limits)
+  (after, singles)
 }
 
 // Moves past one square, and returns how many letters that has shown to be singles. Returns none if

@@ -41,9 +41,12 @@ pub spec fn Run.stands_for(self, line: [Square], at: Int, lengths: Bounds) -> Bo
 pub proof fn reads_letter(run: Run, line: [Square], at: Int, lengths: Bounds, room: Size) {
   require run.stands_for(line, at, lengths), line.size <= Size.max_items()
   require has_letter(line, at), not has_letter(line, at + room + 1)
-  claim match run.with_letter(lengths, room) {
-    some(longer) => longer.stands_for(line, at + 1, lengths)
-    none => not words_are_legal(line, lengths)
+  claim run.with_letter(lengths, room) returns _
+  claim if run.with_letter(lengths, room) returns outcome {
+    match outcome {
+      some(longer) => longer.stands_for(line, at + 1, lengths)
+      none => not words_are_legal(line, lengths)
+    }
   }
 
   more = run_end(line, at + 1) - at - 1
