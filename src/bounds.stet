@@ -4,6 +4,8 @@ pub data Bounds { least: Size = 0, most: Size? = none } where least <= (most els
 
 pub fn Bounds.exactly(number: Size) -> Bounds { Bounds { least: number, most: number } }
 
+pub spec fn Bounds.includes(self, number: Int) -> Bool { @least <= number <= (@most else number) }
+
 pub fn Bounds.allows(self, number: Int) -> Bool { @least <= number and not @is_exceeded_by(number) }
 
 pub fn Bounds.is_exceeded_by(self, number: Int) -> Bool { @most is some(most) and number > most }

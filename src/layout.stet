@@ -181,8 +181,7 @@ pub spec fn Layout.single_total(self) -> Int {
 }
 
 pub spec fn Layout.keeps_limits(self, limits: Limits) -> Bool {
-  limits.clues.least <= @clue_total() <= (limits.clues.most else @clue_total())
-    and @single_total() <= (limits.max_singles else @single_total())
+  limits.clues.includes(@clue_total()) and limits.affords(@single_total())
 }
 
 // The picture is exactly where it was marked, and each ? is a clue square and each _ a letter.
@@ -202,7 +201,7 @@ pub spec fn Layout.keeps_marks(self, puzzle: Puzzle) -> Bool {
     }
 }
 
-spec fn Layout.is_whole_word(self, answer: Answer) -> Bool {
+pub spec fn Layout.is_whole_word(self, answer: Answer) -> Bool {
   every index in -1..=answer.letters.size {
     (0 <= index < answer.letters.size) == match answer.direction {
       :across => @is_letter_at(answer.start.row, answer.start.column + index)

@@ -28,6 +28,8 @@ pub data Limits {
   empty_clues: EmptyClues = :corners,
 }
 
+pub spec fn Limits.affords(self, singles: Int) -> Bool { singles <= (@max_singles else singles) }
+
 pub fn Limits.allows_singles(self, singles: Int) -> Bool { singles <= (@max_singles else singles) }
 
 // `start` is the position of the first letter.

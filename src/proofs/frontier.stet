@@ -83,6 +83,7 @@ spec fn Frontier.has_column(self, view: View, at: Int, row: Int, column: Int) ->
 
 // Whether this is a frontier of the layout just before this square, with no rule broken so far.
 pub spec fn Frontier.stands_for(self, view: View, row: Int, column: Int) -> Bool {
+  opaque
   lengths = view.puzzle.limits.word_length
   @columns.size == last_column(view.puzzle) + 1
     and (every at in 0..@columns.size { @has_column(view, at, row, column) })

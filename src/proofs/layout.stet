@@ -78,24 +78,21 @@ proof fn totals_either_way(layout: Layout, counted: Counted) {
   )
 }
 
-pub proof fn totals_by_lines(layout: Layout, heading: Direction) {
-  spec rows = layout.squares.extent(heading.other())
-  claim layout.total(:clues, heading, rows) == layout.clue_total()
-  claim if layout.every_letter_is_in_a_word() {
-    layout.total(:singles, heading, rows) == layout.single_total()
+pub proof fn Layout.totals_by_lines(self, heading: Direction) {
+  spec rows = @squares.extent(heading.other())
+  claim @total(:clues, heading, rows) == @clue_total()
+  claim if @every_letter_is_in_a_word() { @total(:singles, heading, rows) == @single_total() }
+
+  totals_either_way(self, :clues)
+  totals_either_way(self, :singles)
+  prove every row, squares in @squares.rows {
+    @row_total(:clues, :across, row, @squares.width) == squares.count_of(:clue)
   }
 
-  totals_either_way(layout, :clues)
-  totals_either_way(layout, :singles)
-  prove every row, squares in layout.squares.rows {
-    layout.row_total(:clues, :across, row, layout.squares.width) == squares.count_of(:clue)
-  }
-
-  if layout.every_letter_is_in_a_word() {
-    prove every row in 0..layout.squares.rows.size {
-      layout.row_total(:singles, :across, row, layout.squares.width)
-        == range_list(0, layout.squares.width)
-          .count(column => layout.words_through(row, column) == 1)
+  if @every_letter_is_in_a_word() {
+    prove every row in 0..@squares.rows.size {
+      @row_total(:singles, :across, row, @squares.width)
+        == range_list(0, @squares.width).count(column => @words_through(row, column) == 1)
     }
   }
 }
