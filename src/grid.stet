@@ -85,3 +85,10 @@ pub fn Grid.map_positions<T, U>(self, value_at: fn(Position) -> U) -> Grid<U> {
 
   mapped
 }
+
+// The same for a proof, by row and column.
+pub spec fn Grid.tabulated<T, U>(self, value_at: fn(Int, Int) -> U) -> Grid<U> {
+  rows =
+    range_list(0, @rows.size).map(row => range_list(0, @width).map(column => value_at(row, column)))
+  Grid { width: @width, rows }
+}

@@ -117,6 +117,13 @@ pub spec fn Layout.keeps_promises(self, puzzle: Puzzle) -> Bool {
     and every answer in puzzle.answers { @is_whole_word(answer) }
 }
 
+// Whether the list has each of the puzzle's legal layouts exactly once, and nothing else.
+pub spec fn lists_legal_layouts(layouts: [Layout], puzzle: Puzzle) -> Bool {
+  every layout: Layout {
+    layouts.count_of(layout) == Int(layout.keeps_promises(puzzle))
+  }
+}
+
 pub spec fn Layout.every_word_is_legal(self, puzzle: Puzzle) -> Bool {
   lengths = puzzle.limits.word_length
   (every row in @squares.rows { runs.words_are_legal(row, lengths) })

@@ -2,9 +2,11 @@
 // proofs about the diagram and the census only have to deal with paths.
 import ../frontier { Frontier, View }
 import ../grid { Direction, Grid, Position, Square }
-import ../layout { Layout }
-import ../puzzle { Answer, Puzzle }
+import ../layout { Layout, lists_legal_layouts }
+import ../puzzle { Answer, Puzzle, allows }
 import ../route { Stop, heading, last_column, last_row }
+
+part listing
 
 // A puzzle, its route, and the frontier before the first stop.
 pub spec data Course { puzzle: Puzzle, stops: List<Stop>, start: Frontier }

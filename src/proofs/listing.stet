@@ -1,0 +1,159 @@
+// The accepted paths and the legal layouts match one to one.
+part of paths
+
+// Every path of this size, whatever its squares.
+pub spec fn all_paths(size: Int) -> [List<Square>] {
+  claim every path in result { path.size == max(size, 0) }
+
+  if size <= 0 { return [[]] }
+  shorter = all_paths(size - 1)
+  extended(shorter, :picture) + extended(shorter, :clue) + extended(shorter, :letter)
+}
+
+pub spec fn extended(paths: [List<Square>], square: Square) -> [List<Square>] {
+  paths.map(path => path + [square])
+}
+
+pub proof fn is_listed_once(path: [Square]) {
+  claim all_paths(path.size).count_of(path) == 1
+
+  if path.last() is some(last) {
+    (start, shorter) = (path[..path.size - 1], all_paths(path.size - 1))
+    is_listed_once(start)
+    prove path == start + [last]
+    extended_count(shorter, :picture, start, last)
+    extended_count(shorter, :clue, start, last)
+    extended_count(shorter, :letter, start, last)
+  }
+}
+
+proof fn extended_count(paths: [List<Square>], square: Square, start: [Square], last: Square) {
+  claim extended(paths, square).count_of(start + [last])
+    == if square == last { paths.count_of(start) } else { 0 }
+}
+
+pub spec fn Course.layout_of(self, path: [Square]) -> Layout {
+  Layout {
+    squares: @puzzle.marks.tabulated((y, x) => {
+      (row, column) = if heading(@puzzle) == :across { (y, x) } else { (x, y) }
+      path.get(route.step_at(@puzzle, row, column)) else Square.picture
+    }),
+  }
+}
+
+pub spec fn Course.layouts_among(self, paths: [List<Square>]) -> [Layout] {
+  paths.filter(path => @accepts(path)).map(path => @layout_of(path))
+}
+
+proof fn keeps_to_choices(course: Course, path: [Square]) {
+  require course.sweep(path) is not none
+  claim path.size <= course.stops.size
+    and every step, square in path { course.stops[step].choices.has(square) }
+
+  if path.size > 0 { keeps_to_choices(course, path[..path.size - 1]) }
+}
+
+proof fn square_of_path(course: Course, path: [Square], row: Int, column: Int) {
+  require route.is_route(course.stops, course.puzzle)
+  require 0 <= row <= last_row(course.puzzle), 0 <= column <= last_column(course.puzzle)
+
+  spec is_inside = row < last_row(course.puzzle) and column < last_column(course.puzzle)
+  spec square = path.get(route.step_at(course.puzzle, row, column)) else :picture
+  claim course.layout_of(path).square(heading(course.puzzle), row, column)
+    == if is_inside { square } else { :picture }
+}
+
+pub proof fn path_has_layout(course: Course, path: [Square]) {
+  require course.is_valid(), course.accepts(path)
+
+  spec layout = course.layout_of(path)
+  claim course.path_of(layout) == path and layout.keeps_promises(course.puzzle)
+  claim course.sweep(path)?.clues == layout.clue_total()
+
+  unfold course.is_valid()
+  keeps_to_choices(course, path)
+  prove every row in 0..last_row(course.puzzle) {
+    every column in 0..last_column(course.puzzle) {
+      allows(
+        route.mark_at(course.puzzle, row, column),
+        layout.square(heading(course.puzzle), row, column),
+      )
+    }
+  } by {
+    route.visits(course.stops, course.puzzle, row, column)
+    square_of_path(course, path, row, column)
+  }
+
+  prove layout.keeps_marks(course.puzzle)
+  prove every step, stop in course.stops { course.path_of(layout)[step] == path[step] } by {
+    square_of_path(course, path, stop.row(course.puzzle), stop.column)
+  }
+
+  prove course.path_of(layout) == path
+  accepts_legal_layouts(course, layout)
+}
+
+pub proof fn layout_has_path(course: Course, layout: Layout) {
+  require course.is_valid(), layout.keeps_marks(course.puzzle)
+
+  spec again = course.layout_of(course.path_of(layout))
+  claim again == layout
+
+  unfold course.is_valid()
+  prove every y in 0..layout.squares.rows.size {
+    every x in 0..layout.squares.width { again.squares.rows[y][x] == layout.squares.rows[y][x] }
+  } by {
+    (row, column) = if heading(course.puzzle) == :across { (y, x) } else { (x, y) }
+    route.visits(course.stops, course.puzzle, row, column)
+  }
+
+  prove every y, squares in layout.squares.rows { again.squares.rows[y] == squares }
+}
+
+proof fn counts_layout(course: Course, paths: [List<Square>], layout: Layout) {
+  require course.is_valid()
+  claim course.layouts_among(paths).count_of(layout)
+    == if layout.keeps_promises(course.puzzle) { paths.count_of(course.path_of(layout)) } else { 0 }
+
+  if paths.last() is some(path) {
+    counts_layout(course, paths[..paths.size - 1], layout)
+    prove paths == paths[..paths.size - 1] + [path]
+    if course.accepts(path) { path_has_layout(course, path) }
+    if layout.keeps_promises(course.puzzle) {
+      layout_has_path(course, layout)
+      accepts_legal_layouts(course, layout)
+    }
+  }
+}
+
+pub spec fn Course.layouts(self) -> [Layout] { @layouts_among(all_paths(@stops.size)) }
+
+// The number of accepted paths that have this many clue squares.
+pub spec fn Course.count(self, clues: Int) -> Int {
+  all_paths(@stops.size).count(path => @accepts(path) and @sweep(path)?.clues == clues)
+}
+
+pub proof fn lists_each_layout_once(course: Course) {
+  require course.is_valid()
+  claim lists_legal_layouts(course.layouts(), course.puzzle)
+
+  prove every layout: Layout {
+    course.layouts().count_of(layout) == Int(layout.keeps_promises(course.puzzle))
+  } by {
+    counts_layout(course, all_paths(course.stops.size), layout)
+    is_listed_once(course.path_of(layout))
+  }
+}
+
+pub proof fn counts_layouts(course: Course, clues: Int) {
+  require course.is_valid()
+  claim course.count(clues) == course.layouts().count(layout => layout.clue_total() == clues)
+
+  prove every path in all_paths(course.stops.size) {
+    if course.accepts(path) {
+      course.sweep(path)?.clues == course.layout_of(path).clue_total()
+    }
+  } by {
+    path_has_layout(course, path)
+  }
+}
