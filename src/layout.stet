@@ -124,6 +124,13 @@ pub spec fn lists_legal_layouts(layouts: [Layout], puzzle: Puzzle) -> Bool {
   }
 }
 
+// Whether there are some layouts, and all of them have this clue square or letter.
+pub spec fn all_agree(layouts: [Layout], at: Position, square: Square) -> Bool {
+  layouts.size > 0
+    and square != :picture
+    and every layout in layouts { layout.squares.get(at) == square }
+}
+
 pub spec fn Layout.every_word_is_legal(self, puzzle: Puzzle) -> Bool {
   lengths = puzzle.limits.word_length
   (every row in @squares.rows { runs.words_are_legal(row, lengths) })

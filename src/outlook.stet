@@ -2,6 +2,7 @@
 import ./bounds { Bounds }
 import ./diagram { Diagram, Layer, Trail, clues_in }
 import ./grid { Square }
+import ./proofs/paths
 import ./puzzle { Limits }
 import ./route { Stop }
 import ./spans { Span, SpanIndex }

@@ -157,3 +157,70 @@ pub proof fn counts_layouts(course: Course, clues: Int) {
     path_has_layout(course, path)
   }
 }
+
+// Whether some accepted path has this square at this step.
+pub spec fn Course.may_have(self, step: Int, square: Square) -> Bool {
+  any path in all_paths(@stops.size) { @accepts(path) and path.get(step) == square }
+}
+
+pub spec fn Course.forces(self, step: Int, square: Square) -> Bool {
+  square != :picture and every other: Square { @may_have(step, other) == (other == square) }
+}
+
+pub spec fn Course.forces_before(self, end: Int, at: Position, square: Square) -> Bool {
+  any step, stop in @stops { step < end and stop.position == at and @forces(step, square) }
+}
+
+proof fn layouts_may_have(course: Course, step: Int, square: Square) {
+  require course.is_valid(), 0 <= step < course.stops.size
+
+  spec at = course.stops[step].position
+  claim course.may_have(step, square)
+    == any layout in course.layouts() { (layout.squares.get(at) else :picture) == square }
+
+  unfold course.is_valid()
+  prove every path in all_paths(course.stops.size) {
+    if course.accepts(path) {
+      path[step] == (course.layout_of(path).squares.get(at) else :picture)
+    }
+  } by {
+    path_has_layout(course, path)
+  }
+}
+
+proof fn forces_at_stop(course: Course, step: Int, square: Square) {
+  require course.is_valid(), 0 <= step < course.stops.size
+  claim course.forces(step, square)
+    == all_agree(course.layouts(), course.stops[step].position, square)
+
+  layouts_may_have(course, step, :picture)
+  layouts_may_have(course, step, :clue)
+  layouts_may_have(course, step, :letter)
+  if course.layouts().first() is some(layout) {
+    prove course.may_have(step, layout.squares.get(course.stops[step].position) else :picture)
+  }
+}
+
+pub proof fn forces_what_layouts_agree_on(course: Course, at: Position, square: Square) {
+  require course.is_valid()
+  claim course.forces_before(course.stops.size, at, square)
+    == all_agree(course.layouts(), at, square)
+
+  prove every step, stop in course.stops {
+    course.forces(step, square) == all_agree(course.layouts(), stop.position, square)
+  } by {
+    forces_at_stop(course, step, square)
+  }
+
+  if all_agree(course.layouts(), at, square) {
+    unfold course.is_valid()
+    prove course.layouts()[0].squares.get(at) == square
+    (row, column) = if heading(course.puzzle) == :across {
+      (at.row, at.column)
+    } else {
+      (at.column, at.row)
+    }
+
+    route.visits(course.stops, course.puzzle, row, column)
+  }
+}

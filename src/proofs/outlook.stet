@@ -113,3 +113,19 @@ pub proof fn Outlook.keeps_going(self, path: [Square]) {
     prove @keeps(longer)
   }
 }
+
+pub proof fn Outlook.keeps_no_dead_end(self, path: [Square], step: Int) {
+  require @leads_to(@diagram.limits.clues), @keeps(path), 0 <= step < path.size
+  decreases @diagram.layers.size - path.size
+  claim @diagram.course.may_have(step, path[step])
+
+  @keeps_accepted(path)
+  paths.is_listed_once(path)
+  if path.size < @diagram.layers.size {
+    @keeps_going(path)
+    choices = @diagram.layers[path.size].stop.choices
+    if choices.first_where(square => @keeps(path + [square])) is some(square) {
+      @keeps_no_dead_end(path + [square], step)
+    }
+  }
+}

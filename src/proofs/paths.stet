@@ -2,7 +2,7 @@
 // proofs about the diagram and the census only have to deal with paths.
 import ../frontier { Frontier, View }
 import ../grid { Direction, Grid, Position, Square }
-import ../layout { Layout, lists_legal_layouts }
+import ../layout { Layout, all_agree, lists_legal_layouts }
 import ../puzzle { Answer, Puzzle, allows }
 import ../route { Stop, heading, last_column, last_row }
 
