@@ -1,10 +1,15 @@
 // Counts the paths through a diagram, a layer at a time, and notes which squares they agree on.
 import big { Nat }
 import ./counters { Counters }
-import ./diagram { Diagram }
+import ./diagram { Diagram, Trail }
 import ./grid { Position, Square }
+import ./layout { Layout, all_agree, lists_legal_layouts }
 import ./outlook { Outlook, Point }
+import ./proofs/paths { Course, all_paths }
+import ./route
 import ./spans { Span, SpanIndex }
+
+part proofs/census
 
 pub data Subtotal { clues: Int, layouts: Nat }
 
@@ -12,10 +17,36 @@ pub data Subtotal { clues: Int, layouts: Nat }
 // the same in every layout, apart from the picture. Both are empty if there's no layout.
 pub data Census { by_clues: List<Subtotal>, agreed: Map<Position, Square> }
 
+// Whether this is the census of these layouts.
+pub spec fn Census.describes(self, layouts: [Layout]) -> Bool {
+  (every subtotal in @by_clues {
+    0 < subtotal.layouts.value() == layouts.count(layout => layout.clue_total() == subtotal.clues)
+  })
+    and (every at in 1..@by_clues.size { @by_clues[at - 1].clues < @by_clues[at].clues })
+    and @by_clues.sum(subtotal => subtotal.layouts.value()) == layouts.size
+    and every at: Position {
+      every square: Square {
+        (@agreed.get(at) == square) == all_agree(layouts, at, square)
+      }
+    }
+}
+
 pub fn Census.of(diagram: Diagram) -> Census {
+  // Every legal layout is counted exactly once, under its number of clue squares, and nothing else
+  // is. A square is agreed exactly if all of those layouts agree on it.
+  spec counted = diagram.course.layouts()
+  claim lists_legal_layouts(counted, diagram.course.puzzle) and result.describes(counted) by {
+    describes_layouts(result, diagram.course)
+  }
+
   outlook = Outlook.toward(diagram, diagram.limits.clues)
   var tally = Tally.at_start(outlook), agreed = Map<Position, Square>()
   for step in 0..outlook.step_count() {
+    invariant tally.step == step and tally.is_right(outlook)
+    invariant has_forced_before(agreed, diagram.course, step)
+
+    proof diagram.starts_at_one_node()
+    proof is_new_position(diagram.course, step)
     if tally.advance(outlook) is [only] and only is not :picture {
       agreed[outlook.stop(step).position] = only
     }
@@ -25,6 +56,8 @@ pub fn Census.of(diagram: Diagram) -> Census {
 }
 
 pub fn Census.total(self) -> Nat {
+  claim result.value() == @by_clues.sum(subtotal => subtotal.layouts.value())
+
   var total = Nat.zero()
   for subtotal in @by_clues { total = total.add(subtotal.layouts) }
   total
@@ -38,75 +71,183 @@ type Tally { step: Int, index: SpanIndex, paths: Counters }
 // The paths at point number `from` whose singles are in `singles` go on to point number `to`.
 type Flow { square: Square, from: Int, to: Int, singles: Span, new_singles: Int }
 
+// The singles with which a step's flows arrive at each point, and the squares that they place.
+type Survey { arriving: List<Span>, squares: List<Square> = [] }
+
 fn Tally.at_start(outlook: Outlook) -> Tally {
-  // There's one point to start at, or none if the puzzle has no layout.
-  var index = SpanIndex()
-  for _ in 0..outlook.points(0).slot_count() { index.push(Span.of(0, 1)) }
+  proved require outlook.leads_to(outlook.diagram.limits.clues)
+  claim result.step == 0 and result.is_right(outlook)
+
+  var spans = List.filled(outlook.points(0).slot_count(), Span {})
+  if outlook.first_point() is some(point) { spans[point] = Span.of(0, 1) }
+  index = SpanIndex.of(spans)
   Tally { step: 0, paths: Counters.filled(index.slot_count(), 1), index }
 }
 
 // Moves past one stop, and returns the squares that the legal layouts have there.
 fn Tally.advance(edit self, outlook: Outlook) -> List<Square> {
-  var arriving = List.filled(outlook.points(@step + 1).slot_count(), Span {})
-  var squares = List<Square>()
-  each_flow(outlook, @step, @index, flow => {
-    arriving[flow.to] = arriving[flow.to].joined(flow.singles.shifted(flow.new_singles))
-    squares.push_unique(flow.square)
-  })
+  proved require @is_right(outlook) and @step < outlook.step_count()
+  claim @step == old @step + 1 and @is_right(outlook)
+  claim every square: Square {
+    (result == [square] and square != :picture) == outlook.diagram.course.forces(old @step, square)
+  }
 
-  var index = SpanIndex()
-  for singles in arriving { index.push(singles) }
-
-  var paths = Counters.filled(index.slot_count(), 0)
-  each_flow(outlook, @step, @index, flow => {
-    from = @index.slot(flow.from, flow.singles.start)
-    to = index.slot(flow.to, flow.singles.start + flow.new_singles)
-    for offset in 0..flow.singles.size() { paths.add(to + offset, @paths, from + offset) }
-  })
-
-  self = Tally { step: @step + 1, index, paths }
-  squares
+  survey = @survey(outlook)
+  spec surveyed = survey
+  next = @carried_into(SpanIndex.of(take survey.arriving), outlook)
+  proof stays_right(self, outlook, surveyed, next)
+  proof finds_forced(self, outlook, surveyed)
+  self = next
+  survey.squares
 }
 
-// Visits the flows that can be finished within the limits. A point's span starts at the singles of
-// a real path, so each flow carries at least one layout.
-fn each_flow(outlook: Outlook, step: Int, singles_at: SpanIndex, visit: fn(Flow)) {
-  points = outlook.points(step)
-  next_points = outlook.points(step + 1)
-  for node in 0..points.item_count() {
-    clue_counts = points.span(node)
-    for choice in 0..outlook.stop(step).choices.size {
-      for clues in clue_counts.start..clue_counts.end {
-        move = outlook.move(Point { step, node, clues }, choice) else continue
-        from = points.slot(node, clues)
-        var singles = singles_at.span(from), new_singles = 0
-        if outlook.diagram.limits.max_singles is some(most) {
-          affordable = most - move.singles - move.singles_ahead
-          if affordable < singles.end { singles = Span.of(singles.start, affordable + 1) }
-          new_singles = move.singles
-        }
+fn Tally.survey(self, outlook: Outlook) -> Survey {
+  proved require @is_right(outlook) and @step < outlook.step_count()
+  claim result.is_complete(self, outlook)
 
-        if singles.size() == 0 { continue }
-        to = next_points.slot(move.to.node, move.to.clues)
-        visit(Flow { square: move.square, from, to, singles, new_singles })
+  points = outlook.points(@step)
+  var survey = Survey { arriving: List.filled(outlook.points(@step + 1).slot_count(), Span {}) }
+  for node in 0..points.item_count() {
+    invariant survey.has_flows_before(self, outlook, node, 0, 0)
+
+    clue_counts = points.span(node)
+    for choice in 0..outlook.stop(@step).choices.size {
+      invariant survey.has_flows_before(self, outlook, node, choice, 0)
+
+      for clues in clue_counts.start..clue_counts.end {
+        invariant survey.has_flows_before(self, outlook, node, choice, clues)
+
+        flow = @flow(outlook, node, choice, clues) else continue
+        proof carries_a_path(self, outlook, flow, node, choice, clues)
+        survey.include(flow)
       }
     }
   }
+
+  survey
+}
+
+fn Survey.include(edit self, flow: Flow) {
+  @arriving[flow.to] = @arriving[flow.to].joined(flow.singles.shifted(flow.new_singles))
+  @squares.push_unique(flow.square)
+}
+
+// Returns the next step's tally, which has this index.
+fn Tally.carried_into(self, take index: SpanIndex, outlook: Outlook) -> Tally {
+  proved require @fits_in(index, outlook)
+  claim result.step == @step + 1 and result.index == old index
+  claim every to: Cell {
+    result.count(to) == @inflow(outlook, to, node_count(outlook, @step))
+  }
+
+  points = outlook.points(@step)
+  var next = Tally { step: @step + 1, paths: Counters.filled(index.slot_count(), 0), index }
+  for node in 0..points.item_count() {
+    invariant every to: Cell { next.count(to) == @inflow(outlook, to, node) }
+
+    clue_counts = points.span(node)
+    proof skips_no_inflow(self, outlook, node, clue_counts)
+    for choice in 0..outlook.stop(@step).choices.size {
+      invariant every to: Cell {
+        next.count(to) == @inflow(outlook, to, node) + @node_inflow(outlook, to, node, choice)
+      }
+
+      spec before = next
+      for clues in clue_counts.start..clue_counts.end {
+        invariant every to: Cell {
+          next.count(to) == before.count(to) + @choice_inflow(outlook, to, node, choice, clues)
+        }
+
+        flow = @flow(outlook, node, choice, clues) else continue
+        next.receive(flow, self)
+      }
+    }
+  }
+
+  next
+}
+
+fn Tally.receive(edit self, flow: Flow, source: Tally) {
+  proved require every singles in flow.singles.start..flow.singles.end {
+    source.index.has(flow.from, singles) and @index.has(flow.to, singles + flow.new_singles)
+  }
+
+  claim @step == old @step and @index == old @index
+  claim every cell: Cell {
+    @count(cell) == (old self).count(cell) + flow.brings(source, cell, flow.singles.end)
+  }
+
+  from = source.index.slot(flow.from, flow.singles.start)
+  to = @index.slot(flow.to, flow.singles.start + flow.new_singles)
+  for offset in 0..flow.singles.size() {
+    invariant every cell: Cell {
+      @count(cell)
+        == (old self).count(cell) + flow.brings(source, cell, flow.singles.start + offset)
+    }
+
+    @paths.add(to + offset, source.paths, from + offset)
+  }
+}
+
+// Returns the paths at a point that can make this choice, and still be finished within the limits.
+// A point's span starts at the singles of a real path, so each flow carries at least one layout.
+inline fn Tally.flow(self, outlook: Outlook, node: Int, choice: Int, clues: Int) -> Flow? {
+  proved require outlook.points_at(@step) is some(points) and points.has(node, clues)
+  claim @is_flow(result, outlook, node, choice, clues)
+  claim every to: Cell {
+    @carried(outlook, to, node, choice, clues)
+      == if result is some(flow) { flow.brings(self, to, flow.singles.end) } else { 0 }
+  }
+
+  move = try outlook.move(Point { step: @step, node, clues }, choice)
+  from = outlook.points(@step).slot(node, clues)
+  var singles = @index.span(from), new_singles = 0
+  if outlook.diagram.limits.max_singles is some(most) {
+    affordable = most - move.singles - move.singles_ahead
+    if affordable < singles.end { singles = Span.of(singles.start, affordable + 1) }
+    new_singles = move.singles
+  }
+
+  if singles.size() == 0 { return none }
+  to = outlook.points(@step + 1).slot(move.to.node, move.to.clues)
+  Flow { square: move.square, from, to, singles, new_singles }
 }
 
 // Sums up the points of the diagram's one last node.
 fn Tally.subtotals(self, outlook: Outlook) -> List<Subtotal> {
-  var subtotals = List<Subtotal>()
-  for point in 0..@index.item_count() {
-    singles = @index.span(point)
-    var layouts = Nat.zero()
-    for count in singles.start..singles.end {
-      layouts = layouts.add(@paths.get(@index.slot(point, count)))
-    }
+  proved require @is_right(outlook) and @step == outlook.step_count()
+  spec course = outlook.diagram.course
+  claim are_subtotals(result, course, course.layouts().size)
 
-    clues = outlook.points(@step).span(0).start + point
+  points = outlook.points(@step)
+  clue_counts = if points.item_count() == 0 { Span {} } else { points.span(0) }
+  proof accepts_within(self, outlook, clue_counts)
+
+  var subtotals = List<Subtotal>()
+  for clues in clue_counts.start..clue_counts.end {
+    invariant are_subtotals(subtotals, course, accepted_below(course, clues))
+    invariant every subtotal in subtotals { subtotal.clues < clues }
+
+    point = points.slot(0, clues)
+    layouts = @total_at(point)
+    proof counts_subtotal(self, outlook, clues, point, @index.span(point).end)
+    proof accepts_one_more(course, clues)
     if not layouts.is_zero() { subtotals.push(Subtotal { clues, layouts }) }
   }
 
   subtotals
+}
+
+fn Tally.total_at(self, point: Int) -> Nat {
+  claim if @index.span(point) returns span { result.value() == @sum_below(point, span.end) }
+
+  singles = @index.span(point)
+  var total = Nat.zero()
+  for count in singles.start..singles.end {
+    invariant total.value() == @sum_below(point, count)
+
+    total = total.add(@paths.get(@index.slot(point, count)))
+  }
+
+  total
 }

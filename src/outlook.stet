@@ -58,6 +58,14 @@ pub fn Outlook.stop(self, step: Int) -> read Stop { @diagram.layers[step].stop }
 // one of these.
 pub fn Outlook.points(self, step: Int) -> read SpanIndex { @tables[step].index }
 
+// Returns the number of the point where every path starts, or none if the puzzle has no layout.
+pub fn Outlook.first_point(self) -> Int? {
+  claim result == @point_of(0, Trail {})
+
+  singles = try @tables[0].get(0, 0)
+  if @diagram.limits.allows_singles(singles) { @points(0).slot(0, 0) } else { none }
+}
+
 // Returns the move that makes the stop's choice with this index, or none if no path can finish that
 // way. The caller knows its singles so far, so it has to apply the limit on those.
 pub fn Outlook.move(self, from: Point, choice: Int) -> Move? {

@@ -72,6 +72,17 @@ pub proof fn SpanIndex.never_shares_a_slot(
 
 pub fn SpanIndex.new() -> SpanIndex { SpanIndex {} }
 
+pub fn SpanIndex.of(take spans: List<Span>) -> SpanIndex {
+  claim result.item_count() == (old spans).size
+  claim every item, span in old spans {
+    every number: Int { result.has(item, number) == span.has(number) }
+  }
+
+  var index = SpanIndex()
+  for span in spans { index.push(span) }
+  index
+}
+
 pub fn SpanIndex.item_count(self) -> Size { @starts.size }
 
 pub fn SpanIndex.slot_count(self) -> Size { @first_slots[@starts.size] }

@@ -129,3 +129,5 @@ pub proof fn Outlook.keeps_no_dead_end(self, path: [Square], step: Int) {
     }
   }
 }
+
+pub spec fn Outlook.points_at(self, step: Int) -> SpanIndex? { @tables.get(step)?.index }
