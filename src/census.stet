@@ -6,6 +6,7 @@ import ./grid { Position, Square }
 import ./layout { Layout, all_agree, lists_legal_layouts }
 import ./outlook { Outlook, Point }
 import ./proofs/paths { Course, all_paths }
+import ./puzzle { Puzzle }
 import ./route
 import ./spans { Span, SpanIndex }
 
@@ -31,13 +32,18 @@ pub spec fn Census.describes(self, layouts: [Layout]) -> Bool {
     }
 }
 
-pub fn Census.of(diagram: Diagram) -> Census {
-  // Every legal layout is counted exactly once, under its number of clue squares, and nothing else
-  // is. A square is agreed exactly if all of those layouts agree on it.
-  spec counted = diagram.course.layouts()
-  claim lists_legal_layouts(counted, diagram.course.puzzle) and result.describes(counted) by {
-    describes_layouts(result, diagram.course)
+spec data Listing { layouts: List<Layout> }
+
+// Every legal layout is counted exactly once, under its number of clue squares, and nothing else
+// is. A square is agreed exactly if all of those layouts agree on it.
+pub spec fn Census.is_right_for(self, puzzle: Puzzle) -> Bool {
+  any listing: Listing {
+    lists_legal_layouts(listing.layouts, puzzle) and @describes(listing.layouts)
   }
+}
+
+pub fn Census.of(diagram: Diagram) -> Census {
+  claim result.is_right_for(diagram.course.puzzle) by { describes_layouts(result, diagram.course) }
 
   outlook = Outlook.toward(diagram, diagram.limits.clues)
   var tally = Tally.at_start(outlook), agreed = Map<Position, Square>()

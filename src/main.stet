@@ -7,6 +7,7 @@ import system
 import tasks
 import ./census { Census }
 import ./diagram { Diagram }
+import ./layout { Layout }
 import ./puzzle { Puzzle }
 import ./puzzle_file { Mistake }
 import ./report
@@ -55,8 +56,12 @@ fn read_puzzle(options: Options) -> Puzzle {
 type Findings { report: Text, has_layout: Bool }
 
 fn study(puzzle: Puzzle, sample_count: Size) -> Findings {
+  // A puzzle that can be laid out is never called impossible, or the other way around.
+  claim result.has_layout == any layout: Layout { layout.keeps_promises(puzzle) }
+
   diagram = Diagram(puzzle)
   census = Census.of(diagram)
+  proof census.has_a_layout_behind_it(puzzle)
   offered = samples.best_layouts(puzzle, diagram, census, sample_count)
   Findings {
     report: report.text(puzzle, diagram, census, offered),

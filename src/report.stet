@@ -7,6 +7,9 @@ import ./layout { Layout }
 import ./puzzle { Mark, Puzzle }
 
 pub fn text(puzzle: Puzzle, diagram: Diagram, census: Census, samples: [Layout]) -> Text {
+  proved require census.is_right_for(puzzle)
+  proved require every sample in samples { sample.keeps_promises(puzzle) }
+
   if census.by_clues.is_empty() { return "Legal layouts: 0\n{why_none(puzzle, diagram)}\n" }
 
   var sections: List<Text> = [
@@ -70,6 +73,13 @@ fn forced_cell(puzzle: Puzzle, census: Census, at: Position) -> Text {
     (:open, some(:letter)) => "[_]"
     else => "{mark.symbol}"
   }
+}
+
+// A constructor who builds on a forced square never loses a legal layout by it.
+pub proof fn forcing_loses_no_layout(puzzle: Puzzle, census: Census, layout: Layout, at: Position) {
+  require census.is_right_for(puzzle), layout.keeps_promises(puzzle)
+  claim if forced_cell(puzzle, census, at) == "[?]" { layout.squares.get(at) == :clue }
+  claim if forced_cell(puzzle, census, at) == "[_]" { layout.squares.get(at) == :letter }
 }
 
 fn totals_section(census: Census) -> Text {

@@ -556,7 +556,7 @@ proof fn accepts_one_more(course: Course, clues: Int) {
 proof fn describes_layouts(census: Census, course: Course) {
   require course.is_valid(), has_forced_before(census.agreed, course, course.stops.size)
   require are_subtotals(census.by_clues, course, course.layouts().size)
-  claim lists_legal_layouts(course.layouts(), course.puzzle) and census.describes(course.layouts())
+  claim census.is_right_for(course.puzzle)
 
   paths.lists_each_layout_once(course)
   prove every subtotal in census.by_clues {
@@ -572,5 +572,19 @@ proof fn describes_layouts(census: Census, course: Course) {
     }
   } by {
     paths.forces_what_layouts_agree_on(course, at, square)
+  }
+
+  listing = Listing { layouts: course.layouts() }
+  prove lists_legal_layouts(listing.layouts, course.puzzle) and census.describes(listing.layouts)
+}
+
+pub proof fn Census.has_a_layout_behind_it(self, puzzle: Puzzle) {
+  require @is_right_for(puzzle)
+  claim @by_clues.is_empty() or any layout: Layout { layout.keeps_promises(puzzle) }
+
+  prove every listing: Listing {
+    if lists_legal_layouts(listing.layouts, puzzle) and listing.layouts.first() is some(layout) {
+      listing.layouts.count_of(layout) > 0 and layout.keeps_promises(puzzle)
+    }
   }
 }
