@@ -51,8 +51,8 @@ pub fn Census.of(diagram: Diagram) -> Census {
     invariant tally.step == step and tally.is_right(outlook)
     invariant has_forced_before(agreed, diagram.course, step)
 
-    proof diagram.starts_at_one_node()
-    proof is_new_position(diagram.course, step)
+    // No later stop overwrites this one's square.
+    proof route.visits_once(diagram.course.stops, diagram.course.puzzle)
     if tally.advance(outlook) is [only] and only is not :picture {
       agreed[outlook.stop(step).position] = only
     }

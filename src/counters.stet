@@ -30,8 +30,8 @@ pub fn Counters.add(edit self, to: Int, source: Counters, from: Int) {
 
   spec added = digits(source.planes, from)
   for place, plane in source.planes {
+    // The source's lower digits have been added.
     invariant @value(to) == (old self).value(to) + big.limbs_value(added[..place])
-    invariant every at: Int { at == to or @value(at) == (old self).value(at) }
 
     proof big.prefix_value_step(added, place)
     @add_digit(to, place, plane[from])
@@ -59,7 +59,6 @@ fn Counters.add_digit(edit self, to: Int, first_place: Int, digit: u64) {
 
 fn Counters.add_plane(edit self) {
   claim every at: Int { @value(at) == (old self).value(at) } by {
-    prove digits(@planes, at) == digits(old @planes, at) + [0]
     big.value_after_push(digits(old @planes, at), 0)
   }
 
@@ -69,7 +68,6 @@ fn Counters.add_plane(edit self) {
 fn Counters.set_digit(edit self, to: Int, place: Int, digit: u64) {
   claim @value(to)
       == (old self).value(to) + big.place_value(2 * place) * (digit - (old @planes)[place][to]) by {
-    prove digits(@planes, to) == digits(old @planes, to).with_item_at(place, digit)
     big.value_after_store(digits(old @planes, to), place, digit)
   }
 

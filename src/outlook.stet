@@ -82,6 +82,7 @@ fn table_before(layer: Layer, next: Table, limits: Limits) -> Table {
 
   var before = Table {}, entries = List<u32>()
   for node, reach in layer.nodes {
+    // The table is right for the nodes so far.
     invariant before.precedes(next, layer, node, limits)
 
     clues = reach.clues.overlap(promising_clues(layer, node, next))

@@ -57,6 +57,7 @@ fn rooms(puzzle: Puzzle, direction: Direction) -> Grid<Size> {
 
   var found: Grid<Size> = puzzle.marks.map_positions(_ => 0)
   for row in reverse 0..found.height() {
+    // The rows below this one are done.
     invariant are_rooms_from(found, puzzle, direction, row, 0)
 
     for column in reverse 0..found.width {

@@ -223,10 +223,7 @@ proof fn goes_on(tally: Tally, outlook: Outlook, path: [Square], square: Square)
 
   prove (path + [square])[..path.size] == path
   if outlook.keeps(path + [square]) { outlook.keeps_start(path + [square], path.size) }
-  if trail_of(outlook, path) is some(trail) {
-    has_cell(tally, outlook, path, trail)
-    unfold tally.destination(outlook, trail, choice)
-  }
+  if trail_of(outlook, path) is some(trail) { has_cell(tally, outlook, path, trail) }
 }
 
 proof fn carries_a_path(
@@ -307,9 +304,6 @@ proof fn counts_choice_inflow(
       counts_trail(tally, outlook, trail, from)
       prove tally.departures(outlook, to, choice, node, end)
         == before + all_paths(tally.step).count(path => trail_of(outlook, path) == trail)
-    } else {
-      prove tally.destination(outlook, trail, choice) != to
-      prove tally.departures(outlook, to, choice, node, end) == before
     }
   }
 }
@@ -325,7 +319,6 @@ proof fn skips_no_inflow(tally: Tally, outlook: Outlook, node: Int, span: Span) 
         and (whole == 0 or square_for(outlook, tally.step, choice) is not none)
     }
   } by {
-    range_list_join(0, span.end, u32.max_value())
     prove range_list(span.end, u32.max_value())
         .sum(clues => tally.carried(outlook, to, node, choice, clues))
       == 0
@@ -435,10 +428,6 @@ proof fn finds_forced(tally: Tally, outlook: Outlook, survey: Survey) {
     finds_square(tally, outlook, survey, path)
   }
 
-  prove every square: Square {
-    survey.squares.has(square) == course.may_have(tally.step, square)
-  }
-
   prove if survey.squares.size >= 2 { survey.squares[0] != survey.squares[1] }
 }
 
@@ -448,16 +437,6 @@ spec fn has_forced_before(agreed: Map<Position, Square>, course: Course, step: I
       (agreed.get(at) == square) == course.forces_before(step, at, square)
     }
   }
-}
-
-proof fn is_new_position(course: Course, step: Int) {
-  require course.is_valid(), 0 <= step < course.stops.size
-  claim every earlier in 0..step {
-    course.stops[earlier].position != course.stops[step].position
-  }
-
-  unfold course.is_valid()
-  route.visits_once(course.stops, course.puzzle)
 }
 
 spec fn Tally.sum_below(self, point: Int, end: Int) -> Int {
@@ -503,8 +482,6 @@ proof fn ends_with_accepted_paths(tally: Tally, outlook: Outlook) {
   claim every path in all_paths(tally.step) { tally.has_if_accepted(outlook, path) } by {
     outlook.keeps_accepted(path)
     outlook.diagram.walks_within_reach(path)
-    unfold trail_of(outlook, path)
-    if trail_of(outlook, path) is some(trail) { has_cell(tally, outlook, path, trail) }
   }
 }
 
@@ -573,9 +550,6 @@ proof fn describes_layouts(census: Census, course: Course) {
   } by {
     paths.forces_what_layouts_agree_on(course, at, square)
   }
-
-  listing = Listing { layouts: course.layouts() }
-  prove lists_legal_layouts(listing.layouts, course.puzzle) and census.describes(listing.layouts)
 }
 
 pub proof fn Census.has_a_layout_behind_it(self, puzzle: Puzzle) {

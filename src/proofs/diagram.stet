@@ -107,14 +107,6 @@ pub spec fn Diagram.reach(self, step: Int, node: Int) -> Reach? {
   if node == 0 { @end } else { none }
 }
 
-pub proof fn Diagram.starts_at_one_node(self) {
-  claim @layers.size > 0
-    and @layers[0].nodes == [Reach { clues: Span { end: 1 }, fewest_singles: 0 }]
-  claim every step, layer in @layers { layer.stop == @course.stops[step] }
-
-  unfold @course.is_valid()
-}
-
 proof fn Diagram.walks_with_sweep(self, path: [Square]) {
   claim match @walk(path) {
     some(trail) => @course.sweep(path) is some(swept)

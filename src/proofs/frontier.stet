@@ -188,9 +188,6 @@ pub proof fn starts_next_row(swept: Frontier, view: View, row: Int) {
 proof fn paid_square(view: View, row: Int, column: Int) {
   require view.has_size(), view.has_paid_before(last_row(view.puzzle) + 1, 0)
   claim not view.is_stray(row, column)
-
-  prove if view.is_owed(row + 1, column) { view.is_letter(row + 1, column) }
-  prove if view.is_owed(row + 2, column) { view.is_letter(row + 2, column) }
 }
 
 pub proof fn finishes(swept: Frontier, view: View) {

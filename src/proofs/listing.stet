@@ -20,7 +20,6 @@ pub proof fn is_listed_once(path: [Square]) {
   if path.last() is some(last) {
     (start, shorter) = (path[..path.size - 1], all_paths(path.size - 1))
     is_listed_once(start)
-    prove path == start + [last]
     extended_count(shorter, :picture, start, last)
     extended_count(shorter, :clue, start, last)
     extended_count(shorter, :letter, start, last)
@@ -99,15 +98,12 @@ pub proof fn layout_has_path(course: Course, layout: Layout) {
   spec again = course.layout_of(course.path_of(layout))
   claim again == layout
 
-  unfold course.is_valid()
   prove every y in 0..layout.squares.rows.size {
     every x in 0..layout.squares.width { again.squares.rows[y][x] == layout.squares.rows[y][x] }
   } by {
     (row, column) = if heading(course.puzzle) == :across { (y, x) } else { (x, y) }
     route.visits(course.stops, course.puzzle, row, column)
   }
-
-  prove every y, squares in layout.squares.rows { again.squares.rows[y] == squares }
 }
 
 proof fn counts_layout(course: Course, paths: [List<Square>], layout: Layout) {
@@ -117,7 +113,6 @@ proof fn counts_layout(course: Course, paths: [List<Square>], layout: Layout) {
 
   if paths.last() is some(path) {
     counts_layout(course, paths[..paths.size - 1], layout)
-    prove paths == paths[..paths.size - 1] + [path]
     if course.accepts(path) { path_has_layout(course, path) }
     if layout.keeps_promises(course.puzzle) {
       layout_has_path(course, layout)
@@ -193,11 +188,13 @@ proof fn forces_at_stop(course: Course, step: Int, square: Square) {
   claim course.forces(step, square)
     == all_agree(course.layouts(), course.stops[step].position, square)
 
-  layouts_may_have(course, step, :picture)
-  layouts_may_have(course, step, :clue)
-  layouts_may_have(course, step, :letter)
-  if course.layouts().first() is some(layout) {
-    prove course.may_have(step, layout.squares.get(course.stops[step].position) else :picture)
+  // The paths and the layouts have the same squares to choose from here.
+  prove every other: Square {
+    course.may_have(step, other) == any layout in course.layouts() {
+      (layout.squares.get(course.stops[step].position) else :picture) == other
+    }
+  } by {
+    layouts_may_have(course, step, other)
   }
 }
 
@@ -213,8 +210,6 @@ pub proof fn forces_what_layouts_agree_on(course: Course, at: Position, square: 
   }
 
   if all_agree(course.layouts(), at, square) {
-    unfold course.is_valid()
-    prove course.layouts()[0].squares.get(at) == square
     (row, column) = if heading(course.puzzle) == :across {
       (at.row, at.column)
     } else {

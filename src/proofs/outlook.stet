@@ -92,7 +92,6 @@ pub proof fn Outlook.keeps_start(self, path: [Square], size: Int) {
   if size < path.size {
     start = path[..path.size - 1]
     @diagram.walks_within_reach(start)
-    prove @keeps(start)
     @keeps_start(start, size)
   }
 }
@@ -107,10 +106,8 @@ pub proof fn Outlook.keeps_going(self, path: [Square]) {
     fewest = Int(@tables[path.size].ahead(trail.node, trail.clues) else dead_end)
     prove is_fewest(fewest, layer, trail.node, trail.clues, next, @diagram.limits)
     best = if via(layer, trail.node, trail.clues, 0, next) == fewest { 0 } else { 1 }
-    prove via(layer, trail.node, trail.clues, best, next) == fewest
     longer = path + [layer.stop.choices[best]]
     prove @diagram.walk(longer) == layer.follow(trail, best)
-    prove @keeps(longer)
   }
 }
 

@@ -111,7 +111,6 @@ proof fn sweeps_square(course: Course, layout: Layout, row: Int, column: Int) {
   view = View { layout, puzzle: course.puzzle }
   (path, step) = (course.path_of(layout), route.step_at(course.puzzle, row, column))
   route.visits(course.stops, course.puzzle, row, column)
-  prove path[..step + 1][..step] == path[..step] and path[step] == view.square(row, column)
   prove course.stops[step].choices.has(path[step])
   if course.sweep(path[..step]) is some(before) {
     if path[step] == :letter {
@@ -147,7 +146,6 @@ proof fn sweeps_to(course: Course, layout: Layout, row: Int, column: Int) {
   decreases (row, column)
   claim course.is_right_at(layout, row, column)
 
-  unfold course.is_valid()
   if column > 0 {
     sweeps_to(course, layout, row, column - 1)
     sweeps_square(course, layout, row, column - 1)
@@ -180,7 +178,6 @@ proof fn marks_keep_answer(layout: Layout, puzzle: Puzzle, answer: Answer) {
   require layout.keeps_marks(puzzle), puzzle.answers.has(answer)
   claim layout.is_whole_word(answer)
 
-  prove puzzle.marks.get(answer.start) == :letter
   prove every index in -1..=answer.letters.size {
     at = answer.position(index)
     answer.index_of(at) == index
@@ -196,10 +193,7 @@ pub proof fn accepts_legal_layouts(course: Course, layout: Layout) {
   }
 
   (view, path) = (View { layout, puzzle: course.puzzle }, course.path_of(layout))
-  unfold course.is_valid()
-  unfold view.is_legal()
   sweeps_to(course, layout, last_row(course.puzzle) + 1, 0)
-  prove path[..course.stops.size] == path
   if course.sweep(path) is some(end) {
     frontier.finishes(end.frontier, view)
     final_totals(end, layout, heading(course.puzzle))

@@ -48,11 +48,6 @@ pub proof fn reads_letter(run: Run, line: [Square], at: Int, lengths: Bounds, ro
       none => not words_are_legal(line, lengths)
     }
   }
-
-  more = run_end(line, at + 1) - at - 1
-  prove 0 <= more <= room
-  prove run.may_end_after(more + 1, lengths) == is_legal_around(line, at, lengths)
-  legal_around(line, at, lengths)
 }
 
 pub proof fn reads_end(run: Run, line: [Square], at: Int, lengths: Bounds) {
@@ -62,15 +57,8 @@ pub proof fn reads_end(run: Run, line: [Square], at: Int, lengths: Bounds) {
   } else {
     not words_are_legal(line, lengths)
   }
-
-  legal_around(line, at, lengths)
 }
 
 pub proof fn legal_around(line: [Square], at: Int, lengths: Bounds) {
   claim if words_are_legal(line, lengths) { is_legal_around(line, at, lengths) }
-
-  (start, end) = (run_start(line, at), run_end(line, at))
-  prove if end - start >= 2 {
-    has_letter(line, start) and has_letter(line, end - 1) and is_word(line, start, end)
-  }
 }
