@@ -2,7 +2,7 @@
 import unicode
 import ./census { Census }
 import ./diagram { Diagram }
-import ./grid { Position, Square }
+import ./grid { Direction, Position }
 import ./layout { Layout }
 import ./puzzle { Mark, Puzzle }
 
@@ -98,8 +98,23 @@ fn sample_section(puzzle: Puzzle, sample: Layout, number: Int) -> Text {
     + drawing(puzzle, at => sample_cell(puzzle, sample, at))
 }
 
+spec fn is_clue_for_word(sample: Layout, direction: Direction, line: Int, index: Int) -> Bool {
+  sample.square(direction, line, index) == :clue
+    and sample.is_letter(direction, line, index + 1)
+    and sample.is_letter(direction, line, index + 2)
+}
+
 fn sample_cell(puzzle: Puzzle, sample: Layout, at: Position) -> Text {
   claim shows_answers(result, puzzle, at)
+
+  // Any other square is shown as what it is, and an arrow points to each word.
+  spec square = sample.square(:across, at.row, at.column)
+  claim if not puzzle.letters.has(at) {
+    (result == "#") == (square == :picture)
+      and (result == "_") == (square == :letter)
+      and (result == ">" or result == "+") == is_clue_for_word(sample, :across, at.row, at.column)
+      and (result == "v" or result == "+") == is_clue_for_word(sample, :down, at.column, at.row)
+  }
 
   if puzzle.letters.get(at) is some(letter) { return "{letter}" }
   match sample.squares.rows[at.row][at.column] {

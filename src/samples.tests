@@ -16,6 +16,16 @@ test "enough samples are all of the model's layouts, once each and best first" (
   expect Set.of(offered) == Set.of(expected.map(found => layout_of(found.rows.join("|"))))
 }
 
+test "in a grid too large for the model, the samples are all the counted layouts, best first" {
+  set_time_limit(120s)
+  open = "........|".repeat(3)
+  text = "max-singles 15|across 7 3 SOL|{open}...##...|...##...|{open}........"
+  offered = samples_of(text, 1_000_000)
+  expect offered.size > 100 and Set.of(offered).size == offered.size
+  expect Census.of(Diagram(puzzle_of(text))).total().to_u64() == u64(offered.size)
+  expect offered.map(sample => (sample.clues(), sample.singles())).is_sorted()
+}
+
 test "fewer samples are the first of more" {
   text = "#....|.....|.....|.....|.....|....."
   count = each(0, 1, 5)
