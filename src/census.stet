@@ -10,7 +10,7 @@ import ./puzzle { Puzzle }
 import ./route
 import ./spans { Span, SpanIndex }
 
-part proofs/census
+part proofs/tally, proofs/advance, proofs/census
 
 pub data Subtotal { clues: Int, layouts: Nat }
 

@@ -32,7 +32,7 @@ pub fn Frontier.after(self, square: Square, stop: Stop, limits: Limits) -> (Fron
 
 // Moves past one square, and returns how many letters that has shown to be singles. Returns none if
 // the square breaks a rule, and the frontier is then of no further use.
-pub fn Frontier.place(edit self, square: Square, stop: Stop, limits: Limits) -> u8? {
+fn Frontier.place(edit self, square: Square, stop: Stop, limits: Limits) -> u8? {
   lengths = limits.word_length
   column = @columns[stop.column]
   if square is :letter {

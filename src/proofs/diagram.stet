@@ -8,6 +8,7 @@ spec fn Reach.covers(self, other: Reach, clues: Int, singles: Int) -> Bool {
       or (@clues.start <= other.clues.start + clues and other.clues.end + clues <= @clues.end))
 }
 
+// Whether each node has kept its number, and lost none of its reach.
 spec fn has_only_grown(before: Map<Frontier, Reach>, after: Map<Frontier, Reach>) -> Bool {
   before.size <= after.size and every node, entry in before.entry_list() {
     after.entry_list()[node].key == entry.key
@@ -19,6 +20,7 @@ spec fn is_under(limits: Limits, clues: Int, singles: Int) -> Bool {
   clues <= (limits.clues.most else clues) and limits.affords(singles)
 }
 
+// A link leads where the frontier does. It may be missing if every path there is over a limit.
 spec fn is_right_link(
   link: Link?,
   before: Frontier,
@@ -70,6 +72,7 @@ spec fn Layer.is_linked_before(
     }
 }
 
+// Whether the layers begin the course's diagram, with these frontiers before and after each.
 spec fn are_linked(layers: [Layer], frontiers: [Map<Frontier, Reach>], course: Course) -> Bool {
   frontiers.size == layers.size + 1
     and frontiers[0].entry_list() is [first]
@@ -107,6 +110,7 @@ pub spec fn Diagram.reach(self, step: Int, node: Int) -> Reach? {
   if node == 0 { @end } else { none }
 }
 
+// A walk comes to the node for the sweep's frontier, unless the path has passed a limit.
 proof fn Diagram.walks_with_sweep(self, path: [Square]) {
   claim match @walk(path) {
     some(trail) => @course.sweep(path) is some(swept)

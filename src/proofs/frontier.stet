@@ -112,6 +112,7 @@ pub proof fn starts(blank: Frontier, view: View) {
   claim blank.stands_for(view, 0, 0)
 }
 
+// A legal layout gives the frontier no reason to refuse this square.
 proof fn legal_square(view: View, row: Int, column: Int) {
   require view.has_size(), view.is_legal()
 
@@ -126,6 +127,7 @@ proof fn legal_square(view: View, row: Int, column: Int) {
   prove not view.is_stray(row - 1, column) and not view.is_stray(row - 2, column)
 }
 
+// This and the next are the step: the frontier still stands for the layout, or is right to refuse.
 pub proof fn places_letter(before: Frontier, view: View, stop: Stop, row: Int) {
   require view.layout.keeps_marks(view.puzzle), stop.fits(view.puzzle), row == stop.row(view.puzzle)
   require before.stands_for(view, row, stop.column), view.is_letter(row, stop.column)
@@ -185,6 +187,7 @@ pub proof fn starts_next_row(swept: Frontier, view: View, row: Int) {
   claim swept.stands_for(view, row + 1, 0)
 }
 
+// A stray square would have left a debt in one of the two rows below it.
 proof fn paid_square(view: View, row: Int, column: Int) {
   require view.has_size(), view.has_paid_before(last_row(view.puzzle) + 1, 0)
   claim not view.is_stray(row, column)

@@ -62,6 +62,7 @@ spec fn are_right_from(first: Int, tables: [Table], diagram: Diagram, goal: Boun
     }
 }
 
+// Whether every table is right for paths that have to end with `goal` clue squares.
 pub spec fn Outlook.leads_to(self, goal: Bounds) -> Bool {
   are_right_from(0, @tables, @diagram, goal)
 }
@@ -84,6 +85,7 @@ pub proof fn Outlook.keeps_accepted(self, path: [Square]) {
   @diagram.walks_within_reach(path)
 }
 
+// A path that's kept was kept all along, so no legal layout is lost on the way.
 pub proof fn Outlook.keeps_start(self, path: [Square], size: Int) {
   require @leads_to(@diagram.limits.clues), @keeps(path), 0 <= size <= path.size
   decreases path.size
@@ -111,6 +113,7 @@ pub proof fn Outlook.keeps_going(self, path: [Square]) {
   }
 }
 
+// A path that's kept can be finished, so each of its squares is in some accepted path.
 pub proof fn Outlook.keeps_no_dead_end(self, path: [Square], step: Int) {
   require @leads_to(@diagram.limits.clues), @keeps(path), 0 <= step < path.size
   decreases @diagram.layers.size - path.size

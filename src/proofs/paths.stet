@@ -52,6 +52,7 @@ spec fn hidden_singles(layout: Layout, across: Direction, row: Int, end: Int) ->
   range_list(0, end).count(column => layout.is_alone(across.other(), column, row))
 }
 
+// Whether the totals are those of the squares before this one, but for singles that don't show yet.
 spec fn Progress.has_totals_at(
   self,
   layout: Layout,
