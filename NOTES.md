@@ -17,8 +17,10 @@
 ## Rules that must always hold
 1. Every word in an offered layout has a clue square directly before it, and an allowed length.
 2. Every letter in an offered layout belongs to a word.
-3. The picture and my fixed answers never move, and no fixed answer grows into a longer word.
-4. No offered layout breaks my limits on clue squares, or on letters that are in only one word.
+3. The picture, my `?` and `_` marks and my fixed answers never move. Each answer keeps its own
+   letters, and never grows into a longer word.
+4. No offered layout breaks my limits on clue squares, on where those may be empty, or on letters
+   that are in only one word.
 5. A square is marked forced only if all counted layouts agree, and every such square is marked.
 6. Every legal layout is counted exactly once, under its number of clue squares, and nothing else is.
 

@@ -102,26 +102,46 @@ that side costs about five to ten times as much. Counts are exact at any size. W
 The last one needs a higher `--memory`. Length costs less, but a grid of 5 × 1000 takes minutes.
 
 ## What's proved, checked and tested
-**Checked on every run.** Each sample has to pass a check before it's shown, or the program panics.
+The proofs begin with the puzzle once it has been read. They end with the report's numbers and the
+symbol for each square, and are about the runs that finish. *Legal* is as described above, which
+`Layout.keeps_promises` in src/layout.stet states for the prover.
 
-**Proved.**
-- In a layout that passes that check, every word has a clue square directly before it and an allowed
-  length, every letter belongs to a word, the picture is exactly where it was marked, and each fixed
-  answer's squares make a whole word in their place. So that holds for every sample that's picked.
-- The rule for one row or column accepts a line exactly if all of its words have a clue square and
-  an allowed length. The sweep's shortcuts for a word's length don't change where the word may end.
-- Adding a fixed answer never changes the kind of a square that's already marked, such as the picture.
+**Proved, for any puzzle.**
+- Every legal layout is counted exactly once, under its number of clue squares, and nothing else is.
+  The total is their number, and the sweep finds no layout only if there is none.
+- An open square is marked forced exactly if all the legal layouts agree on it.
+- Each fixed answer's own letters are the symbols for its squares, in the drawing of forced squares
+  and in each sample. Adding an answer never changes the kind of a square that's already marked, and
+  fixes none but its own and those at its ends.
+- A sample's other symbols, its arrows, and its numbers of clue squares and singles are its layout's.
+
+**Checked on every run,** or else the program panics.
+- Each sample has to pass a check before it's shown. That check is proved to pass exactly the legal
+  layouts. So it covers each word's clue square and length, letters in no word, empty clue squares,
+  the picture, the `?` and `_` marks, the fixed answers, and the limits on clue squares and singles.
+- The sweep ends at one frontier at most, which the proof of the counts relies on.
 
 **Only tested.**
-- That the totals are right, that a square is marked forced exactly if all counted layouts agree, and
-  that the samples differ and come best first. On small puzzles these are compared with a model that
-  lists every layout (src/model.tests). Larger ones are tested for consistency.
-- That the check enforces the limits on clue squares, singles and empty clue squares, and the `?` and
-  `_` marks.
-- Reading the puzzle, and drawing the report, including the fixed answers' letters.
+- Reading the puzzle, and refusing only those answers that can't be placed.
+- Setting the numbers and symbols out as text, the line that counts the forced squares, the hint on
+  where to look when there's no layout, and the exit codes.
+- That there are as many samples as were asked for, and that they differ and come best first.
+- That a run doesn't panic, and gives up at the memory limit.
+
+The tests compare reports with two references, which share no code with the program:
+- src/model.tests lists every layout of drawn puzzles of up to 56 squares. Many have fixed answers,
+  or a picture in the middle.
+- test/recount.stet counts larger puzzles in another way. test/large.sh holds the program to its
+  totals, subtotals and forced squares for six puzzles of up to 198 squares. Those are saved in
+  test/large/, and `slow/recount.sh` works them out again, or with `--write` saves them.
 
 ## The code
 In src/, `puzzle_file` reads a `puzzle`. `route` orders its squares, and `frontier` applies the rules
 to one square at a time. `diagram` joins the frontiers into a graph whose paths are the layouts, and
 `outlook` finds which paths can finish within the limits. `census` counts those, `samples` picks some
 for `layout` to check, and `report` writes it all out.
+
+The longer proofs are in src/proofs/. They show in turn that a frontier accepts just the legal
+layouts (`frontier`, `paths`), that those match its paths one to one (`listing`), that the `diagram`
+and the `outlook` keep just those paths, and that the census counts each once (`tally`, `advance`,
+`census`).
