@@ -58,9 +58,7 @@ fn Counters.add_digit(edit self, to: Int, first_place: Int, digit: u64) {
 }
 
 fn Counters.add_plane(edit self) {
-  claim every at: Int { @value(at) == (old self).value(at) } by {
-    big.value_after_push(digits(old @planes, at), 0)
-  }
+  claim every at: Int { @value(at) == (old self).value(at) }
 
   @planes.push(List.filled(@size, u64(0)))
 }

@@ -141,10 +141,6 @@ proof fn skips_no_inflow(tally: Tally, outlook: Outlook, node: Int, span: Span) 
       whole == tally.choice_inflow(outlook, to, node, choice, span.end)
         and (whole == 0 or square_for(outlook, tally.step, choice) is not none)
     }
-  } by {
-    prove range_list(span.end, u32.max_value())
-        .sum(clues => tally.carried(outlook, to, node, choice, clues))
-      == 0
   }
 }
 
