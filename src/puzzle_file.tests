@@ -29,6 +29,11 @@ test "every part of the format is read" {
     == [Answer { start: Position { row: 1, column: 3 }, direction: :down, letters: ['Å', 'S'] }]
 }
 
+test "a carriage return alone ends a row, and a comment" {
+  expect parse("...\r...\r...\r").marks.height() == 3
+  expect parse("....... // a strip\rlength 3\r").limits.word_length == Bounds.exactly(3)
+}
+
 test "a grid alone has no limits" { expect parse("..\n..").limits == Limits {} }
 
 test "a letter and its accent take one square" {
