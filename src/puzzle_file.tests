@@ -62,6 +62,31 @@ test "a mistake is reported with its line" {
   expect complaint("across 1 2 SOL\n...") == "1: this answer doesn't fit in the grid"
 }
 
+// These are all the ways in which Unicode lets a line end.
+table Ending      | text: Str {
+  line_feed       | "\n"
+  cr_lf           | "\r\n"
+  carriage_return | "\r"
+  vertical_tab    | "\u{b}"
+  form_feed       | "\u{c}"
+  next_line       | "\u{85}"
+  line            | "\u{2028}"
+  paragraph       | "\u{2029}"
+}
+
+test "however each line ends, the puzzle and a mistake's line number are the same" (
+  endings: [Ending; 10],
+) {
+  var text = ""
+  for index, line in every_part.lines() {
+    // The space keeps a CR apart from a blank line's LF.
+    text.add("{line} {endings[index].text}")
+  }
+
+  expect complaint(text + "clues 4") == "11: clues is given twice"
+  expect parse(text) == parse(every_part)
+}
+
 test "a damaged file is read or refused, without a panic" (position: u16, new_byte: u8?) {
   var damaged = copy every_part.bytes
   index = Int(position) % damaged.size
