@@ -36,3 +36,4 @@
 - A lone letter is never a word, so `length 1..5` means the same as `length 2..5`.
 - A layout needn't have any letters. A grid that's all picture has one layout.
 - Spaces within a row of the grid are ignored. Giving a limit twice is a mistake.
+- A line may end in LF, CR LF, CR or any other of Unicode's line endings, such as a form feed.

@@ -22,7 +22,7 @@ type Draft {
 
 pub fn parse(text: Str) -> Puzzle {
   var draft = Draft {}
-  for index, written in text.trim_prefix("\u{feff}").lines() {
+  for index, written in split_lines(text.trim_prefix("\u{feff}")) {
     content = written.cut_text("//").0.trim()
     if not content.is_empty() { draft.add_line(Line { number: index + 1, text: content }) }
   }
@@ -34,6 +34,15 @@ pub fn parse(text: Str) -> Puzzle {
   }
 
   parsed
+}
+
+// Splits at every line ending that Unicode has, since a row would skip any other as a space.
+fn split_lines(text: Str) -> List<Str> {
+  text.split_text("\r\n").list().flat_map(piece => unicode.split_where(piece, is_line_ending))
+}
+
+fn is_line_ending(symbol: Char) -> Bool {
+  symbol is '\n'..='\r' | '\u{85}' | '\u{2028}' | '\u{2029}'
 }
 
 fn mark_of(symbol: Char) -> Mark? { Mark.all.first_where(mark => mark.symbol == symbol) }
