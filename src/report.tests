@@ -53,6 +53,11 @@ test "with no layout nothing is forced, and the report says where to look" {
     == "Legal layouts: 0\nSOL has 3 letters, which isn't an allowed length.\n"
 }
 
+// The attempt ?__?_ keeps every rule until its fifth square.
+test "the hint doesn't say that every attempt has failed while one is still sound" {
+  expect not report_on("length 2|#####|#####|#####|#####|...._").contains("by row 5, column 2")
+}
+
 // Returns a section's lines, with a single space between words or squares.
 fn plain_lines(section: Str) -> List<Text> {
   section.replace("][", "] [").lines().map(line => line.words().list().join(" "))
