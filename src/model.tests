@@ -123,6 +123,35 @@ fn Case.judge(self, rows: [Text]) -> Found? {
   if is_legal { Found { rows, clues: clues.size, singles } } else { none }
 }
 
+// Whether these cells have a fault, however the grid is filled. A bad word's fault is in its first
+// letter.
+pub fn Case.always_fails_in(self, is_included: fn(Cell) -> Bool) -> Bool {
+  open = cells_with(@marks, '.')
+  for choices in 0..(1 << open.size) {
+    var rows = copy @marks
+    for index, cell in open {
+      set_symbol(edit rows, cell, ["?", "_"][(choices >> index) & 1])
+    }
+
+    if not @has_fault_in(rows, is_included) { return false }
+  }
+
+  true
+}
+
+fn Case.has_fault_in(self, rows: [Text], is_included: fn(Cell) -> Bool) -> Bool {
+  found = words(rows)
+  begun = found.filter(word => is_included(word.cells[0]))
+  clues = cells_with(rows, '?').filter(is_included)
+  letters = cells_with(rows, '_').filter(is_included)
+  uses = letters.map(cell => found.count(word => word.cells.has(cell)))
+  not begun.all(word => clues.has(word.before) and @shortest <= word.cells.size <= @longest)
+    or uses.has(0)
+    or not clues.all(clue => @may_be_empty(clue) or found.any(word => word.before == clue))
+    or clues.size > @most_clues
+    or uses.count(count => count == 1) > @most_singles
+}
+
 fn Case.may_be_empty(self, clue: Cell) -> Bool {
   above = symbol_at(@marks, (clue.0 - 1, clue.1)) else '#'
   left = symbol_at(@marks, (clue.0, clue.1 - 1)) else '#'
@@ -130,6 +159,11 @@ fn Case.may_be_empty(self, clue: Cell) -> Bool {
 }
 
 fn symbol_at(rows: [Text], cell: Cell) -> u8? { (try rows.get(cell.0)).get(cell.1) }
+
+fn set_symbol(edit rows: List<Text>, cell: Cell, symbol: Str) {
+  (y, x) = cell
+  rows[y] = "{rows[y][..x]}{symbol}{rows[y][x + 1..]}"
+}
 
 fn cells_with(rows: [Text], symbol: u8) -> List<Cell> {
   var cells = List<Cell>()
@@ -187,6 +221,24 @@ pub fn random_case(seed: Int) -> Case {
 
   if rng.chance(0.3) { case.fewest_clues = max(typical.clues - rng.below(2), 0) }
   if rng.chance(0.3) { case.most_clues = typical.clues + rng.below(2) }
+  case
+}
+
+// Makes a puzzle from a legal layout, by changing one square and opening those nearest to it. It
+// usually has no layout, and its attempts fail in several places.
+pub fn spoiled_case(seed: Int) -> Case? {
+  var rng = random.new(seed), case = random_case(seed)
+  case.marks = (try rng.choice(case.layouts())).rows
+  case.answers = []
+
+  cells = cells_with(case.marks, '?') + cells_with(case.marks, '_')
+  changed = try rng.choice(cells)
+  opposite = if symbol_at(case.marks, changed) == '?' { "_" } else { "?" }
+  nearest = cells.sorted_by(((y, x)) => (y - changed.0).abs() + (x - changed.1).abs())
+  for cell in nearest.first_items(7) {
+    set_symbol(edit case.marks, cell, if cell == changed { opposite } else { "." })
+  }
+
   case
 }
 

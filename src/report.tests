@@ -58,6 +58,27 @@ test "the hint doesn't say that every attempt has failed while one is still soun
   expect not report_on("length 2|#####|#####|#####|#####|...._").contains("by row 5, column 2")
 }
 
+test "every attempt does have a fault by the place that the hint names" {
+  set_time_limit(120s)
+  var telling = 0
+  for seed in 0..200 {
+    case = model.spoiled_case(seed) else continue
+    hint = report_on(case.file()).cut_text("Every attempt").1 else continue
+    place = hint.cut('.').0.replace(",", "").words().list()
+    row = number_after("row", place) else case.marks.size
+    column = number_after("column", place) else case.marks[0].size
+    expect case.always_fails_in(((y, x)) => {
+      if place.has("row") { (y + 1, x + 1) <= (row, column) } else { x < column }
+    })
+
+    telling += 1
+  }
+
+  expect telling >= 50
+}
+
+fn number_after(label: Str, words: [Str]) -> Int? { words[(try words.find(label)) + 1].to_int() }
+
 // Returns a section's lines, with a single space between words or squares.
 fn plain_lines(section: Str) -> List<Text> {
   section.replace("][", "] [").lines().map(line => line.words().list().join(" "))
