@@ -29,7 +29,8 @@
 - A square that holds two clues counts as one clue square, and so does each one that the user fixed.
 - Only open squares are marked forced. An answer's letters, and the clue squares at both of its ends,
   are shown as fixed.
-- With no layout, nothing is forced. The report has a line on where to look instead.
+- With no layout, nothing is forced. The report has a line on where to look instead. It names a row
+  by whose end every attempt has failed, or a column if the grid is wider than it's tall.
 - A fixed answer that doesn't fit, has no room for its clue, or clashes with a mark or another answer
   is a mistake in the puzzle. One whose length isn't allowed just leaves no layout.
 - Answers may use any Unicode letters, and are shown in capitals. Å, Ä and Ö each take one square.

@@ -29,7 +29,8 @@ test "it shows as many samples as were asked for, or all that there are" with sc
 
 test "a puzzle with no layout exits with 1" with scenarios {
   with_tool(() => {
-    stdout = "Legal layouts: 0\nEvery attempt has broken a rule or a limit by row 1, column 2.\n"
+    stdout = "Legal layouts: 0\nEvery attempt has broken a rule or a limit by the end of column 2. "
+      + "Look first near row 1.\n"
     expect run_command("", input: "..") == CommandResult { exit_code: 1, stdout }
   })
 }

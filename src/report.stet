@@ -5,6 +5,7 @@ import ./diagram { Diagram }
 import ./grid { Direction, Position }
 import ./layout { Layout }
 import ./puzzle { Mark, Puzzle }
+import ./route
 
 pub fn text(puzzle: Puzzle, diagram: Diagram, census: Census, samples: [Layout]) -> Text {
   proved require census.is_right_for(puzzle)
@@ -40,9 +41,12 @@ fn why_none(puzzle: Puzzle, diagram: Diagram) -> Text {
     else return "The words can be laid out, but not within the limits on clue squares and singles."
 
   // A stop beyond the edge stands for the last square of its line.
-  row = min(stuck.row + 1, puzzle.marks.height())
-  column = min(stuck.column + 1, puzzle.marks.width)
-  "Every attempt has broken a rule or a limit by row {row}, column {column}."
+  row = "row {min(stuck.row + 1, puzzle.marks.height())}"
+  column = "column {min(stuck.column + 1, puzzle.marks.width)}"
+
+  // Only the line is certain, since other attempts may have failed further along it.
+  (line, place) = if route.goes_by_rows(puzzle) { (row, column) } else { (column, row) }
+  "Every attempt has broken a rule or a limit by the end of {line}. Look first near {place}."
 }
 
 fn forced_section(puzzle: Puzzle, census: Census) -> Text {

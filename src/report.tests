@@ -47,7 +47,8 @@ test "a clue square may hold two clues, or if that's allowed none" {
 
 test "with no layout nothing is forced, and the report says where to look" {
   expect report_on("...#_#...")
-    == "Legal layouts: 0\nEvery attempt has broken a rule or a limit by row 1, column 5.\n"
+    == "Legal layouts: 0\nEvery attempt has broken a rule or a limit by the end of column 5. "
+      + "Look first near row 1.\n"
   expect report_on("clues 9|....").ends_with("not within the limits on clue squares and singles.\n")
   expect report_on("length 4..|across 1 2 SOL|....")
     == "Legal layouts: 0\nSOL has 3 letters, which isn't an allowed length.\n"
@@ -55,7 +56,8 @@ test "with no layout nothing is forced, and the report says where to look" {
 
 // The attempt ?__?_ keeps every rule until its fifth square.
 test "the hint doesn't say that every attempt has failed while one is still sound" {
-  expect not report_on("length 2|#####|#####|#####|#####|...._").contains("by row 5, column 2")
+  shown = report_on("length 2|#####|#####|#####|#####|...._")
+  expect shown.ends_with("by the end of row 5. Look first near column 2.\n")
 }
 
 test "every attempt does have a fault by the place that the hint names" {
@@ -63,21 +65,15 @@ test "every attempt does have a fault by the place that the hint names" {
   var telling = 0
   for seed in 0..200 {
     case = model.spoiled_case(seed) else continue
-    hint = report_on(case.file()).cut_text("Every attempt").1 else continue
-    place = hint.cut('.').0.replace(",", "").words().list()
-    row = number_after("row", place) else case.marks.size
-    column = number_after("column", place) else case.marks[0].size
-    expect case.always_fails_in(((y, x)) => {
-      if place.has("row") { (y + 1, x + 1) <= (row, column) } else { x < column }
-    })
-
+    hint = report_on(case.file()).cut_text("by the end of ").1 else continue
+    (line, digits) = hint.cut('.').0.cut(' ')
+    number = digits?.to_int() else panic("the hint names no line")
+    expect case.always_fails_in(((y, x)) => (if line == "row" { y } else { x }) < number)
     telling += 1
   }
 
   expect telling >= 50
 }
-
-fn number_after(label: Str, words: [Str]) -> Int? { words[(try words.find(label)) + 1].to_int() }
 
 // Returns a section's lines, with a single space between words or squares.
 fn plain_lines(section: Str) -> List<Text> {

@@ -17,13 +17,16 @@ pub data Stop {
   may_be_empty: Bool,
 } where choices is [_] or (choices is [first, second] and first != second)
 
+// Whether the sweep goes through the puzzle's own rows in turn, and not its columns.
+pub fn goes_by_rows(puzzle: Puzzle) -> Bool { puzzle.marks.width <= puzzle.marks.height() }
+
 // The route includes a square beyond the end of each row and column. Those count as picture, so
 // they end the words that reach the edge.
 pub fn plan(puzzle: Puzzle) -> List<Stop> {
   claim is_route(result, puzzle)
 
   marks = puzzle.marks
-  is_upright = marks.width <= marks.height()
+  is_upright = goes_by_rows(puzzle)
   across: Direction = if is_upright { :across } else { :down }
   down: Direction = if is_upright { :down } else { :across }
   rooms_across = rooms(puzzle, across)
