@@ -33,5 +33,18 @@ for row in $(seq 20); do echo ....................; done > wide
 expect_exit 4 "$PROGRAM" wide --memory 100
 expect_text err 'the sweep needs over 100 MB'
 
+# This puzzle's sweep takes about 40 MB. STET_MEMORY stands in for a small machine.
+{
+  printf 'length 3..8\nmax-singles 20\n'
+  for row in $(seq 4); do echo '####.....'; done
+  for row in $(seq 9); do echo .........; done
+} > medium
+
+expect_exit 4 env STET_MEMORY=24M "$PROGRAM" medium
+expect_text err "this machine's 24 MB"
+
+expect_exit 4 "$PROGRAM" medium --memory 80 --samples 1000000
+expect_text err 'fewer samples'
+
 expect_exit 0 "$PROGRAM" --help
 expect_text out usage
