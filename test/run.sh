@@ -40,6 +40,17 @@ expect_text err 'the sweep needs over 100 MB'
   for row in $(seq 9); do echo .........; done
 } > medium
 
+# Whatever ran out, a run that's said to need over so many megabytes can't be done in that many.
+for machine in 24M 32M 200M; do
+  for memory in 10 22 80 4000; do
+    for samples in 0 1000000; do
+      STET_MEMORY=$machine "$PROGRAM" medium --memory $memory -n $samples > out 2> err || [ $? = 4 ]
+      needed=$(sed -n 's/^layouts: .* over \([0-9]*\) MB.*/\1/p' err)
+      [ -z "$needed" ] || expect_exit 4 "$PROGRAM" medium --memory "$needed" -n $samples
+    done
+  done
+done
+
 expect_exit 4 env STET_MEMORY=24M "$PROGRAM" medium
 expect_text err "this machine's 24 MB"
 
