@@ -85,8 +85,8 @@ A layout is legal if it keeps to all of that, and to these rules:
   above it and to its left. If a picture near an edge leaves no layout, try `empty-clues anywhere`.
 
 The exit code is 0 if there's a layout, 1 if there's none, 2 for a mistake in the puzzle or the
-options, 3 if the output was lost, and 4 if the sweep needs more memory than `--memory MB` allows
-(4000 by default).
+options, 3 if the output was lost, and 4 if the sweep and its samples need more memory than
+`--memory MB` allows (4000 by default), or than the machine has.
 
 ## How large a grid
 The sweep carries one row of the grid's shorter side from square to square, and each extra square on

@@ -3,6 +3,7 @@
 // Reads a puzzle from the file or from standard input, and prints a report on its layouts.
 import cli
 import io
+import runtime
 import system
 import tasks
 import ./census { Census }
@@ -28,7 +29,7 @@ import ./samples
 data Options {
   file: cli.FileOrDash?,
   samples: Size = 3,         // how many sample layouts to show
-  memory: Megabytes = 4000,  // give up if the sweep needs more megabytes than this
+  memory: Megabytes = 4000,  // give up if the sweep and its samples need more megabytes than this
 }
 
 type Megabytes = Int where 1 <= it <= Int.max_value() / megabyte
@@ -38,7 +39,6 @@ Options is cli.Cli {
 }
 
 const megabyte = 1 << 20
-const memory_advice = "Narrow the grid, fix more of it, or raise --memory."
 
 const exit_no_layout: u8 = 1
 const exit_bad_input: u8 = 2
@@ -69,6 +69,18 @@ fn study(puzzle: Puzzle, sample_count: Size) -> Findings {
   }
 }
 
+fn out_of_memory(allowed: Megabytes) -> Text {
+  needs = "the sweep and its samples need"
+  advice = "Narrow the grid, fix more of it or ask for fewer samples"
+
+  // Past three quarters of the machine's memory, the runtime may stop the sweep before our limit.
+  if runtime.read(:memory_limit) is some(bytes) and allowed * megabyte > bytes / 4 * 3 {
+    return "{needs} too much of this machine's {bytes / megabyte} MB. {advice}."
+  }
+
+  "{needs} over {allowed} MB. {advice}, or raise --memory."
+}
+
 fn complain(exit_code: u8, message: Str) -> u8 {
   io.report(exit_code, "layouts: {system.unquoted_line(message)}")
 }
@@ -87,7 +99,7 @@ fn main() -> u8 {
     () => study(puzzle, options.samples),
   ) catch tasks.StopReport(stop) {
     if stop.reason is not :memory { panic("the sweep was stopped: {stop}") }
-    return complain(exit_too_large, "the sweep needs over {options.memory} MB. {memory_advice}")
+    return complain(exit_too_large, out_of_memory(options.memory))
   }
 
   io.with_stdout(write => write(findings.report)) catch e {

@@ -31,7 +31,7 @@ expect_text err 'no such file or folder'
 
 for row in $(seq 20); do echo ....................; done > wide
 expect_exit 4 "$PROGRAM" wide --memory 100
-expect_text err 'the sweep needs over 100 MB'
+expect_text err 'the sweep and its samples need over 100 MB'
 
 # This puzzle's sweep takes about 40 MB. STET_MEMORY stands in for a small machine.
 {
