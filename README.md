@@ -109,7 +109,8 @@ symbol for each square, and are about the runs that finish. *Legal* is as descri
 **Proved, for any puzzle.**
 - Every legal layout is counted exactly once, under its number of clue squares, and nothing else is.
   The total is their number, and the sweep finds no layout only if there is none.
-- An open square is marked forced exactly if all the legal layouts agree on it.
+- An open square is marked forced exactly if all the legal layouts agree on it. The same drawing has
+  the picture and the `?` and `_` marks where they were put, and a dot for each undecided square.
 - Each fixed answer's own letters are the symbols for its squares, in the drawing of forced squares
   and in each sample. Adding an answer never changes the kind of a square that's already marked, and
   fixes none but its own and those at its ends.

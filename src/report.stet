@@ -70,6 +70,14 @@ fn forced_cell(puzzle: Puzzle, census: Census, at: Position) -> Text {
   claim (result == "[?]") == (puzzle.mark(at) == :open and census.agreed.get(at) == :clue)
   claim (result == "[_]") == (puzzle.mark(at) == :open and census.agreed.get(at) == :letter)
 
+  // The picture and the marks stay where they were put, and only an undecided square is a dot.
+  claim if not puzzle.letters.has(at) {
+    (result == "#") == (puzzle.mark(at) == :picture)
+      and (result == "?") == (puzzle.mark(at) == :clue)
+      and (result == "_") == (puzzle.mark(at) == :letter)
+      and (result == ".") == (puzzle.mark(at) == :open and not (result == "[?]" or result == "[_]"))
+  }
+
   if puzzle.letters.get(at) is some(letter) { return "{letter}" }
   mark = puzzle.mark(at)
   match (mark, census.agreed.get(at)) {
@@ -116,6 +124,7 @@ fn sample_cell(puzzle: Puzzle, sample: Layout, at: Position) -> Text {
   claim if not puzzle.letters.has(at) {
     (result == "#") == (square == :picture)
       and (result == "_") == (square == :letter)
+      and (result is "?" | ">" | "v" | "+") == (square == :clue)
       and (result == ">" or result == "+") == is_clue_for_word(sample, :across, at.row, at.column)
       and (result == "v" or result == "+") == is_clue_for_word(sample, :down, at.column, at.row)
   }
