@@ -113,7 +113,9 @@ symbol for each square, and are about the runs that finish. *Legal* is as descri
   the picture and the `?` and `_` marks where they were put, and a dot for each undecided square.
 - Each fixed answer's own letters are the symbols for its squares, in the drawing of forced squares
   and in each sample. Adding an answer never changes the kind of a square that's already marked, and
-  fixes none but its own and those at its ends.
+  fixes none but its own and those at its ends. It leaves the limits and the grid's size alone.
+- An answer that has been read is only refused if it crosses an earlier one at a different letter,
+  or if no legal layout with the earlier ones has a word in just its squares.
 - A sample's other symbols, its arrows, and its numbers of clue squares and singles are its layout's.
 
 **Checked on every run,** or else the program panics.
@@ -123,7 +125,7 @@ symbol for each square, and are about the runs that finish. *Legal* is as descri
 - The sweep ends at one frontier at most, which the proof of the counts relies on.
 
 **Only tested.**
-- Reading the puzzle, and refusing only those answers that can't be placed.
+- Reading the puzzle.
 - Setting the numbers and symbols out as text, the line that counts the forced squares, the hint on
   where to look when there's no layout, and the exit codes.
 - That there are as many samples as were asked for, and that they differ and come best first.

@@ -1,6 +1,7 @@
 // What the constructor has decided: the picture, the fixed answers and the limits.
 import ./bounds { Bounds }
 import ./grid { Direction, Grid, Position, Square }
+import ./layout { Layout, word_fits_marks }
 
 // What's known of a square before it's laid out.
 pub table Mark | symbol: Char {
@@ -103,6 +104,31 @@ pub fn Puzzle.may_be_empty(self, at: Position) -> Bool {
     or Direction.all.all(direction => @mark(at.moved(direction, -1)) is :picture)
 }
 
+// The mark that's `index` squares on from the answer's first letter.
+spec fn Puzzle.mark_under(self, answer: Answer, index: Int) -> Mark {
+  at = answer.start
+  match answer.direction {
+    :across => @marks.along(:across, at.row, at.column + index) else :picture
+    :down => @marks.along(:down, at.column, at.row + index) else :picture
+  }
+}
+
+pub spec fn Puzzle.has_room_for(self, answer: Answer) -> Bool {
+  @mark_under(answer, -1) is :open | :clue
+    and @mark_under(answer, answer.letters.size) != :letter
+    and every index in 0..answer.letters.size { @mark_under(answer, index) is :open | :letter }
+}
+
+spec fn Puzzle.has_other_letter(self, answer: Answer) -> Bool {
+  any at, letter in @letters { answer.covers(at) and answer.letter_at(at) != letter }
+}
+
+spec fn Puzzle.has_no_layout_with(self, answer: Answer) -> Bool {
+  every layout: Layout {
+    not (layout.keeps_promises(self) and layout.is_whole_word(answer))
+  }
+}
+
 // Fixes the answer's letters, its clue square, and the square that ends it.
 pub fn Puzzle.add_answer(edit self, take answer: Answer) {
   // Neither the picture nor an earlier answer's squares are overwritten.
@@ -116,9 +142,24 @@ pub fn Puzzle.add_answer(edit self, take answer: Answer) {
       or ((old answer).index_of(at) is some(index) and -1 <= index <= (old answer).letters.size)
   }
 
+  // It's only refused if it crosses a different letter, or no legal layout has such a word.
+  claim if fails {
+    (old self).has_other_letter(old answer) or (old self).has_no_layout_with(old answer)
+  }
+
+  claim @limits == old @limits
+  claim @marks.width == (old @marks).width and @marks.height() == (old @marks).height()
   claim if fails { identical(self, old self) } else { @answers == old @answers + [old answer] }
 
-  if @clash(answer) is some(clash) { fail clash }
+  if @clash(answer) is some(clash) {
+    prove every layout: Layout {
+      if layout.keeps_promises(self) and layout.is_whole_word(answer) { @has_room_for(answer) }
+    } by {
+      word_fits_marks(layout, self, answer)
+    }
+
+    fail clash
+  }
 
   mark_if_open(edit @marks, answer.position(-1), :clue)
   mark_if_open(edit @marks, answer.position(answer.letters.size), :clue)
@@ -149,6 +190,7 @@ fn mark_if_open(edit marks: Grid<Mark>, at: Position, mark: Mark) {
 }
 
 fn Puzzle.clash(self, answer: Answer) -> Clash? {
+  claim if result is not none { @has_other_letter(answer) or not @has_room_for(answer) }
   claim every at: Position {
     if result is none {
       (if answer.letter_at(at) is some(letter) {

@@ -96,3 +96,24 @@ pub proof fn Layout.totals_by_lines(self, heading: Direction) {
     }
   }
 }
+
+// A legal layout's word has a clue square before it, and agrees with the puzzle's marks.
+pub proof fn word_fits_marks(layout: Layout, puzzle: Puzzle, answer: Answer) {
+  claim if layout.keeps_promises(puzzle) and layout.is_whole_word(answer) {
+    puzzle.has_room_for(answer)
+  }
+
+  if layout.keeps_promises(puzzle) and layout.is_whole_word(answer) {
+    (heading, at) = (answer.direction, answer.start)
+    (row, start) = if heading == :across { (at.row, at.column) } else { (at.column, at.row) }
+    end = start + answer.letters.size
+    prove every column in start - 1..=end {
+      layout.is_letter(heading, row, column) == (start <= column < end)
+    }
+
+    prove layout.is_letter(heading, row, start) and layout.is_letter(heading, row, end - 1)
+    words_by_lines(layout, puzzle)
+    prove runs.is_word(layout.line(heading, row), start, end)
+    prove layout.square(heading, row, start - 1) == :clue
+  }
+}
