@@ -122,13 +122,14 @@ symbol for each square, and are about the runs that finish. *Legal* is as descri
 - Each sample has to pass a check before it's shown. That check is proved to pass exactly the legal
   layouts. So it covers each word's clue square and length, letters in no word, empty clue squares,
   the picture, the `?` and `_` marks, the fixed answers, and the limits on clue squares and singles.
+- There are as many samples as were asked for, or as there are legal layouts if that's fewer.
 - The sweep ends at one frontier at most, which the proof of the counts relies on.
 
 **Only tested.**
 - Reading the puzzle.
 - Setting the numbers and symbols out as text, the line that counts the forced squares, the hint on
   where to look when there's no layout, and the exit codes.
-- That there are as many samples as were asked for, and that they differ and come best first.
+- That the samples differ and come best first.
 - That a run doesn't panic, and gives up at the memory limit.
 
 The tests compare reports with two references, which share no code with the program:

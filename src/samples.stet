@@ -19,6 +19,7 @@ type Branch { path: Int, turn: Turn }
 // have to be the puzzle's.
 pub fn best_layouts(puzzle: Puzzle, diagram: Diagram, census: Census, count: Size) -> List<Layout> {
   claim every layout in result { layout.keeps_promises(puzzle) }
+  claim result.size == min(count, census.by_clues.sum(subtotal => subtotal.layouts.value()))
 
   var layouts = List<Layout>()
   for subtotal in census.by_clues {
@@ -29,6 +30,13 @@ pub fn best_layouts(puzzle: Puzzle, diagram: Diagram, census: Census, count: Siz
     }
   }
 
+  expected = if census.total().to_u64() is some(total) and total < count {
+    Int(total)
+  } else {
+    count
+  }
+
+  if layouts.size != expected { panic("the search found the wrong number of samples") }
   layouts
 }
 
@@ -47,7 +55,7 @@ fn checked_layout(puzzle: Puzzle, diagram: Diagram, path: [Square]) -> Layout {
 }
 
 // Returns up to `count` paths, in rising order of singles. Each after the first leaves an earlier
-// one by a branch that's used only once, so no two are the same.
+// one by a branch that's used only once, so no two are the same. There has to be some path.
 fn best_paths(outlook: Outlook, count: Size) -> List<List<Square>> {
   var paths = List<List<Square>>(), branches = Heap<Branch>()
   var path = List<Square>(), point = Point {}, singles = 0
@@ -58,7 +66,7 @@ fn best_paths(outlook: Outlook, count: Size) -> List<List<Square>> {
         branches.push(Branch { path: paths.size, turn: other }, is_better)
       }
 
-      turns.first() else break  // Only a puzzle with no layout has no turn.
+      turns.first() else panic("the outlook leads on from each point that a path reaches")
     } else {
       paths.push(path)
       branch = branches.pop(is_better) else break
