@@ -45,6 +45,13 @@ test "a clue square may hold two clues, or if that's allowed none" {
   expect report_on("empty-clues anywhere|?__|_#?|_##").contains("1  +  _  _\n2  _  #  ?\n")
 }
 
+test "squares line up under their numbers, with two digits and with wide letters" {
+  shown = report_on("across 10 10 日本|{"###########|".repeat(9)}########...")
+  expect shown.contains("\n    1  2  3  4  5  6  7  8  9 10 11\n")
+  expect shown.contains("\n 9  #  #  #  #  #  #  #  #  #  #  #\n")
+  expect shown.contains("\n10  #  #  #  #  #  #  #  #  > 日 本\n")
+}
+
 test "with no layout nothing is forced, and the report says where to look" {
   expect report_on("...#_#...")
     == "Legal layouts: 0\nEvery attempt has broken a rule or a limit by the end of column 5. "

@@ -29,6 +29,9 @@ expect_text out 'Legal layouts: 0'
 expect_exit 2 "$PROGRAM" missing
 expect_text err 'no such file or folder'
 
+expect_exit 3 sh -c '"$PROGRAM" strip >&-'
+expect_text err 'the output is incomplete'
+
 for row in $(seq 20); do echo ....................; done > wide
 expect_exit 4 "$PROGRAM" wide --memory 100
 expect_text err 'the sweep and its samples need over 100 MB'
