@@ -5,6 +5,8 @@
   a square with the edge or the picture both above it and to its left. No word can reach it, and
   without this exception most grids have no layout. `empty-clues anywhere` in a puzzle gives the
   loosest reading. Either way, an empty clue square counts as a clue square.
+  The default is strict for a picture away from the corners. In a grid of 9 × 13, a 4 × 4 picture has
+  no layout in 28 of its 60 places, including the middle. Should the default be `anywhere`?
 - **May a word begin at the grid's edge, or right after the picture?** It may not, since its clue has
   to be directly before it. There are no bent arrows, and no clues are printed on the picture.
 - **Forced by what?** A square is forced by the picture, the fixed answers and the limits together.
@@ -34,6 +36,8 @@
 - A fixed answer that doesn't fit, has no room for its clue, or clashes with a mark or another answer
   is a mistake in the puzzle. One whose length isn't allowed just leaves no layout.
 - Answers may use any Unicode letters, and are shown in capitals. Å, Ä and Ö each take one square.
+  A letter with no one-letter capital, such as ß, stays as it is. An accent or a vowel sign that
+  Unicode can't join to its letter is a mistake.
 - A lone letter is never a word, so `length 1..5` means the same as `length 2..5`.
 - A layout needn't have any letters. A grid that's all picture has one layout.
 - Spaces within a row of the grid are ignored. Giving a limit twice is a mistake.

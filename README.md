@@ -99,12 +99,15 @@ that side costs about five to ten times as much. Counts are exact at any size. W
 | 11 × 15 | none | 6 s | 0.9 GB |
 | 12 × 16 | `length 3..`, `max-singles 25` | 45 s | 5.5 GB |
 
-The last one needs a higher `--memory`. Length costs less, but a grid of 5 × 1000 takes minutes.
+The last one needs a higher `--memory`. Length costs less, but a grid of 5 × 1000 takes a minute.
+A loose `max-singles` costs more than none: three times the time at 11 × 15, and a minute in place of
+a second at 5 × 200.
 
 ## What's proved, checked and tested
 The proofs begin with the puzzle once it has been read. They end with the report's numbers and the
 symbol for each square, and are about the runs that finish. *Legal* is as described above, which
-`Layout.keeps_promises` in src/layout.stet states for the prover.
+`Layout.keeps_promises` in src/layout.stet states for the prover. `stet prove` lists one
+assumption, that `Frontier.after` returns for each node of the diagram. The sweep makes those calls.
 
 **Proved, for any puzzle.**
 - Every legal layout is counted exactly once, under its number of clue squares, and nothing else is.
