@@ -59,3 +59,49 @@ test "a reader that goes away ends the tool with 141" with scenarios {
     expect process.wait_for_exit(1m) == 141
   })
 }
+
+const small_grid = "##...\n.....\n.....\n.....\n"
+
+fn expect_report(options: Str, input: Str, stdout: Str) {
+  with_tool(() => {
+    expect run_command(options, input: input) == CommandResult { exit_code: 0, stdout }
+  })
+}
+
+test "separate areas are allowed, and a sample says that it has them" with scenarios {
+  expected = """
+    Legal layouts: 7
+
+    Forced squares: 8 of 18 open
+       1  2  3  4  5
+    1  #  # [?] .  .
+    2 [?] .  .  .  .
+    3  .  . [_][_][_]
+    4  .  . [_][_][_]
+
+    Clue squares  Layouts
+               6        2
+               7        3
+               8        2
+
+    Sample 1: 6 clue squares, 3 letters in only one word, 2 separate areas
+       1  2  3  4  5
+    1  #  #  v  v  v
+    2  +  _  _  _  _
+    3  _  >  _  _  _
+    4  _  >  _  _  _
+
+    Sample 2: 6 clue squares, 5 letters in only one word, 3 separate areas
+       1  2  3  4  5
+    1  #  #  +  _  _
+    2  +  _  _  v  v
+    3  _  >  _  _  _
+    4  _  >  _  _  _
+
+    # picture  _ letter  ? clue square  [ ] forced  . undecided
+    > clue across  v clue down  + both clues
+
+    """
+
+  expect_report("-n 2", small_grid, expected)
+}

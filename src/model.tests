@@ -14,7 +14,7 @@ pub data Case {
   allows_empty_clues: Bool = false,
 }
 
-pub data Found { rows: List<Text>, clues: Int, singles: Int }
+pub data Found { rows: List<Text>, clues: Int, singles: Int, areas: Int }
 
 pub type Cell = (Int, Int)
 
@@ -120,7 +120,27 @@ fn Case.judge(self, rows: [Text]) -> Found? {
     and @fewest_clues <= clues.size <= @most_clues
     and singles <= @most_singles
 
-  if is_legal { Found { rows, clues: clues.size, singles } } else { none }
+  if is_legal {
+    Found { rows, clues: clues.size, singles, areas: area_count(rows) }
+  } else {
+    none
+  }
+}
+
+// Each letter in turn makes one area of itself and all those that it touches.
+fn area_count(rows: [Text]) -> Int {
+  var areas = List<List<Cell>>()
+  for letter in cells_with(rows, '_') {
+    joined = areas.filter(area => touches(area, letter)).flat_map(area => area) + [letter]
+    areas.retain(area => not touches(area, letter))
+    areas.push(joined)
+  }
+
+  areas.size
+}
+
+fn touches(area: [Cell], cell: Cell) -> Bool {
+  area.any(((y, x)) => (y - cell.0).abs() + (x - cell.1).abs() == 1)
 }
 
 // Whether these cells have a fault, however the grid is filled. A bad word's fault is in its first

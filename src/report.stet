@@ -1,5 +1,6 @@
 // The text that the constructor reads.
 import unicode
+import ./areas
 import ./census { Census }
 import ./diagram { Diagram }
 import ./grid { Direction, Position }
@@ -106,8 +107,13 @@ fn totals_section(census: Census) -> Text {
 fn sample_section(puzzle: Puzzle, sample: Layout, number: Int) -> Text {
   clues = sample.clues().with_noun("clue square", "clue squares")
   singles = sample.singles().with_noun("letter", "letters")
-  "Sample {number}: {clues}, {singles} in only one word\n"
+  "Sample {number}: {clues}, {singles} in only one word{areas_warning(sample)}\n"
     + drawing(puzzle, at => sample_cell(puzzle, sample, at))
+}
+
+fn areas_warning(sample: Layout) -> Text {
+  count = areas.count(sample.squares)
+  if count >= 2 { ", {count} separate areas" } else { "" }
 }
 
 spec fn is_clue_for_word(sample: Layout, direction: Direction, line: Int, index: Int) -> Bool {

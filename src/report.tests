@@ -1,7 +1,7 @@
 import random
 import /test/recount
 import ./diagram { Diagram }
-import ./helpers { puzzle_of }
+import ./helpers { layout_of, puzzle_of }
 import ./model { Case, Cell, Fixed }
 import ./samples { best_layouts }
 
@@ -43,6 +43,16 @@ test "fixed answers are written in, and what the constructor fixed isn't called 
 
 test "a clue square may hold two clues, or if that's allowed none" {
   expect report_on("empty-clues anywhere|?__|_#?|_##").contains("1  +  _  _\n2  _  #  ?\n")
+}
+
+test "a sample's heading ends in the model's number of areas, if that's two or more" (seed: Int) {
+  case = model.random_case(seed)
+  given = puzzle_of(case.file())
+  for found in case.layouts() {
+    section = sample_section(given, layout_of(found.rows.join("|")), 1)
+    ending = if found.areas < 2 { "one word" } else { "one word, {found.areas} separate areas" }
+    expect section.lines()[0].ends_with(ending)
+  }
 }
 
 test "squares line up under their numbers, with two digits and with wide letters" {
