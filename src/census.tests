@@ -29,6 +29,11 @@ test "the totals and the agreed squares are the model's" (seed: Int) {
   expect census_of(case.file()) == expected_census(case.layouts())
 }
 
+test "they're the model's under a limit on areas" (seed: Int) {
+  case = model.random_case_with_areas(seed)
+  expect census_of(case.file()) == expected_census(case.layouts())
+}
+
 test "they're the model's under every combination of limits" {
   set_time_limit(120s)
   open = Case { marks: ["##....", "##....", "......", "......", "......", "......"] }
@@ -81,6 +86,29 @@ test "a long strip's count is exact, far beyond 64 bits" {
   expect counts[400].bit_length() > 192
   limit = each("", "max-singles 400", "max-singles 72057594037927935")
   expect census_of("{limit}|{".".repeat(400)}").total() == counts[400].add(counts[399])
+}
+
+// Each word of a strip is an area. After two letters and a clue square for each of k words, the
+// other squares can be shared out among them in C(size - 2k - 1, k - 1) ways.
+test "it's exact under a limit on areas too" {
+  var expected = Nat.zero()
+  for size in [199, 200] {
+    for words in 1..=25 {
+      expected = expected.add(binomial(size - 2 * words - 1, words - 1))
+    }
+  }
+
+  expect expected.bit_length() > 64
+  expect census_of("max-areas 25|{".".repeat(200)}").total() == expected
+}
+
+fn binomial(items: Int, chosen: Size) -> Nat {
+  var row = [Nat.from_u64(1)] + List.filled(chosen, Nat.zero())
+  for _ in 0..items {
+    for at in reverse 1..row.size { row[at] = row[at].add(row[at - 1]) }
+  }
+
+  row[chosen]
 }
 
 test "in a grid too large for the model, a square is agreed just if its other choice has no layout" {

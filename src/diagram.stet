@@ -43,7 +43,7 @@ pub fn Diagram.new(puzzle: Puzzle) -> Diagram {
   claim identical(result.course.puzzle, puzzle)
 
   stops = route.plan(puzzle)
-  start = Frontier(stops)
+  start = Frontier(stops, puzzle.limits)
   spec course = Course { puzzle, stops, start }
   var nodes = Map.of_pairs([(start, Reach { clues: Span.of(0, 1), fewest_singles: 0 })])
   var layers = List<Layer>()

@@ -1,8 +1,10 @@
 // All that the sweep has to remember about the squares behind it. Two unfinished layouts with the
-// same frontier can be finished in the same ways, apart from the limits on their totals.
+// same frontier can be finished in the same ways, apart from the limits on clue squares and
+// singles.
 import ./bounds { Bounds }
 import ./grid { Square }
 import ./layout { Layout }
+import ./pieces { Pieces }
 import ./puzzle { Limits, Puzzle }
 import ./route { Stop, heading, last_column, last_row }
 import ./runs { Run }
@@ -14,13 +16,18 @@ part proofs/frontier
 // to its column. In a column it's the clue square or the first letter, and the debt has to be paid.
 type Line { run: Run = Run {}, owes_word: Bool = false }
 
-pub type Frontier { row: Line = Line {}, columns: List<Line> }
+// It only has `pieces` if areas are limited, since they make for many more frontiers.
+pub type Frontier { row: Line = Line {}, columns: List<Line>, pieces: Pieces? }
 
 // Returns the frontier before the first of these stops.
-pub fn Frontier.new(stops: [Stop]) -> Frontier {
+pub fn Frontier.new(stops: [Stop], limits: Limits) -> Frontier {
   claim result.is_blank(stops[stops.size - 1].column + 1)
 
-  Frontier { columns: List.filled(stops[stops.size - 1].column + 1, Line {}) }
+  width = stops[stops.size - 1].column + 1
+  Frontier {
+    columns: List.filled(width, Line {}),
+    pieces: limits.max_areas.map(most => Pieces(width, most)),
+  }
 }
 
 // Returns the frontier after this square, and the singles that it reveals.
@@ -33,6 +40,8 @@ pub fn Frontier.after(self, square: Square, stop: Stop, limits: Limits) -> (Fron
 // Moves past one square, and returns how many letters that has shown to be singles. Returns none if
 // the square breaks a rule, and the frontier is then of no further use.
 fn Frontier.place(edit self, square: Square, stop: Stop, limits: Limits) -> u8? {
+  if edit @pieces is some(tracked) and not tracked.place(square, stop) { return none }
+
   lengths = limits.word_length
   column = @columns[stop.column]
   if square is :letter {

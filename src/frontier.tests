@@ -4,7 +4,7 @@ import ./puzzle { Puzzle }
 
 // Returns the singles that a frontier finds in the layout, or none if it refuses a square.
 fn swept_singles(layout: Layout, puzzle: Puzzle, stops: [Stop]) -> Int? {
-  var swept = Frontier(stops), singles = 0
+  var swept = Frontier(stops, puzzle.limits), singles = 0
   for stop in stops {
     singles += try swept.place(layout.squares.get(stop.position) else :picture, stop, puzzle.limits)
   }
@@ -14,7 +14,7 @@ fn swept_singles(layout: Layout, puzzle: Puzzle, stops: [Stop]) -> Int? {
 
 test "a frontier accepts exactly the legal layouts of a small grid, and finds their singles" {
   marks = each("#...|....|....", "#..|...|...|...", "...|.#.|...|...", "........", ".#..|....|....")
-  limits = each("", "length 3", "length 2", "empty-clues anywhere")
+  limits = each("", "length 3", "length 2", "empty-clues anywhere", "max-areas 1")
   small = puzzle_of("{limits}|{marks}")
   stops = route.plan(small)
 

@@ -1,4 +1,5 @@
 // Finished layouts, and the check that each one has to pass before it's offered.
+import ./areas
 import ./bounds { Bounds }
 import ./grid { Direction, Grid, Position, Square }
 import ./puzzle { Answer, Limits, Puzzle, allows }
@@ -49,6 +50,7 @@ pub fn Layout.is_legal(self, puzzle: Puzzle) -> Bool {
     and @has_no_stray_clue(puzzle)
     and puzzle.answers.all(answer => @has_answer(answer))
     and @is_within(puzzle.limits)
+    and @has_few_enough_areas(puzzle.limits)
 }
 
 fn Layout.matches_marks(self, puzzle: Puzzle) -> Bool {
@@ -105,6 +107,11 @@ fn Layout.is_within(self, limits: Limits) -> Bool {
   claim result == @keeps_limits(limits)
 
   limits.clues.allows(@clues()) and limits.allows_singles(@singles())
+}
+
+fn Layout.has_few_enough_areas(self, limits: Limits) -> Bool {
+  most = limits.max_areas else return true
+  areas.count(@squares) <= most
 }
 
 // What SPEC.md and NOTES.md promise of a layout. It uses none of the code above.

@@ -43,3 +43,8 @@ test "the limits on clue squares and singles include their ends" {
   expect fits("?__?__", "clues 2|max-singles 4|......")
   expect not fits("?__?__", each("clues ..1|......", "clues 3..|......", "max-singles 3|......"))
 }
+
+test "the limit on areas includes its end" {
+  expect fits("?__?__", "max-areas 2|......") and not fits("?__?__", "max-areas 1|......")
+  expect fits("?#", "max-areas 1|.#")
+}

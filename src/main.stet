@@ -23,6 +23,7 @@ import ./samples
 // length 3..7           the lengths that a word may have
 // clues ..20            the number of clue squares
 // max-singles 8         the most letters that may be in only one word
+// max-areas 1           the most separate areas that the letters may fall into
 // empty-clues anywhere  any clue square may go without a word, and not just one in a corner
 //
 // Options:

@@ -43,12 +43,15 @@ test "a puzzle that can't be read exits with 2" with scenarios {
     expect run_command("", input: "") == refusal("the puzzle has no grid")
     expect run_command("", input: "...#\nacross 1 2 SOL")
       == refusal("line 2: this answer runs into the picture")
+    expect run_command("-n 1", input: "##...\n.....\nmax-areas 0\n")
+      == refusal("line 3: max-areas takes a whole number, 1 or more")
   })
 }
 
 test "the help describes the puzzle's format" with scenarios {
   with_tool(() => {
     expect run_command("--help").stdout.contains("across 5 2 SOL")
+    expect run_command("--help").stdout.contains("max-areas 1")
   })
 }
 
@@ -104,4 +107,72 @@ test "separate areas are allowed, and a sample says that it has them" with scena
     """
 
   expect_report("-n 2", small_grid, expected)
+}
+
+test "with max-areas 1, the report is about the layouts that hang together" with scenarios {
+  expected = """
+    Legal layouts: 2
+
+    Forced squares: 17 of 18 open
+       1  2  3  4  5
+    1  #  # [?][?][?]
+    2 [?][?] . [_][_]
+    3 [?][_][_][_][_]
+    4 [?][_][_][_][_]
+
+    Clue squares  Layouts
+               7        1
+               8        1
+
+    Sample 1: 7 clue squares, 0 letters in only one word
+       1  2  3  4  5
+    1  #  #  v  v  v
+    2  ?  +  _  _  _
+    3  >  _  _  _  _
+    4  >  _  _  _  _
+
+    Sample 2: 8 clue squares, 0 letters in only one word
+       1  2  3  4  5
+    1  #  #  ?  v  v
+    2  ?  v  +  _  _
+    3  >  _  _  _  _
+    4  >  _  _  _  _
+
+    # picture  _ letter  ? clue square  [ ] forced  . undecided
+    > clue across  v clue down  + both clues
+
+    """
+
+  expect_report("-n 2", "max-areas 1\n{small_grid}", expected)
+}
+
+test "a sample says that it has separate areas even if the limit allows them" with scenarios {
+  expected = """
+    Legal layouts: 6
+
+    Forced squares: 8 of 18 open
+       1  2  3  4  5
+    1  #  # [?] .  .
+    2 [?] .  .  .  .
+    3  .  . [_][_][_]
+    4  .  . [_][_][_]
+
+    Clue squares  Layouts
+               6        1
+               7        3
+               8        2
+
+    Sample 1: 6 clue squares, 3 letters in only one word, 2 separate areas
+       1  2  3  4  5
+    1  #  #  v  v  v
+    2  +  _  _  _  _
+    3  _  >  _  _  _
+    4  _  >  _  _  _
+
+    # picture  _ letter  ? clue square  [ ] forced  . undecided
+    > clue across  v clue down  + both clues
+
+    """
+
+  expect_report("-n 1", "max-areas 2\n{small_grid}", expected)
 }

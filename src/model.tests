@@ -11,6 +11,7 @@ pub data Case {
   fewest_clues: Int = 0,
   most_clues: Int = 99,
   most_singles: Int = 99,
+  most_areas: Int = 99,
   allows_empty_clues: Bool = false,
 }
 
@@ -49,6 +50,7 @@ pub fn Case.file(self) -> Text {
   lines.push("length {@shortest}..{limit_text(@longest)}")
   lines.push("clues {@fewest_clues}..{limit_text(@most_clues)}")
   if @most_singles != 99 { lines.push("max-singles {@most_singles}") }
+  if @most_areas != 99 { lines.push("max-areas {@most_areas}") }
   if @allows_empty_clues { lines.push("empty-clues anywhere") }
   lines.join("\n")
 }
@@ -119,6 +121,7 @@ fn Case.judge(self, rows: [Text]) -> Found? {
     and clues.all(clue => @may_be_empty(clue) or found.any(word => word.before == clue))
     and @fewest_clues <= clues.size <= @most_clues
     and singles <= @most_singles
+    and area_count(rows) <= @most_areas
 
   if is_legal {
     Found { rows, clues: clues.size, singles, areas: area_count(rows) }
@@ -244,6 +247,14 @@ pub fn random_case(seed: Int) -> Case {
   case
 }
 
+// Adds a limit on areas, which is close to the number that one of the layouts has.
+pub fn random_case_with_areas(seed: Int) -> Case {
+  var rng = random.new(seed), case = random_case(seed)
+  typical = rng.choice(case.layouts())?.areas else 1
+  case.most_areas = max(typical - rng.below(2), 1)
+  case
+}
+
 // Makes a puzzle from a legal layout, by changing one square and opening those nearest to it. It
 // usually has no layout, and its attempts fail in several places.
 pub fn spoiled_case(seed: Int) -> Case? {
@@ -338,4 +349,12 @@ test "many random cases have several layouts, even with answers or a picture in 
   expect telling.count(case => case.answers.size > 0) >= 10
   expect telling.count(case => case.has_inner_block()) >= 10
   expect telling.count(case => case.has_inner_block() and case.answers.size > 0) >= 3
+}
+
+test "many limits on areas rule out some layouts and not others" {
+  set_time_limit(120s)
+  drawn = List.filled_by(100, seed => random_case_with_areas(seed))
+  expect drawn.count(
+    case => 0 < case.layouts().size < Case { ..case, most_areas: 99 }.layouts().size
+  ) >= 20
 }

@@ -26,6 +26,7 @@ pub data Limits {
   word_length: Bounds = Bounds {},
   clues: Bounds = Bounds {},
   max_singles: Size? = none,
+  max_areas: Size? = none,
   empty_clues: EmptyClues = :corners,
 }
 

@@ -85,17 +85,29 @@ fn Draft.set_limit(edit self, line: Line, name: Str, value: Str) {
       most = bounds.parse_count(value) else fail line.mistake("{name} takes a number, 0 or more")
       @limits.max_singles = most
     }
+    "max-areas" => {
+      most = parse_max_areas(value) else fail line.mistake("{name} takes a whole number, 1 or more")
+      @limits.max_areas = most
+    }
     "empty-clues" => {
       places =
         EmptyClues.from_name(value) else fail line.mistake("{name} takes corners or anywhere")
       @limits.empty_clues = places
     }
     else => fail line.mistake(
-      "expected a row of the grid, across, down, length, clues, max-singles or empty-clues"
+      "expected a row of the grid, across, down, length, clues, max-singles, max-areas or empty-clues"
     )
   }
 
   if not @limits_given.add(name) { fail line.mistake("{name} is given twice") }
+}
+
+fn parse_max_areas(text: Str) -> Size? {
+  if text.is_empty() or not text.bytes.all(byte => byte.is_digit()) { return none }
+
+  // No grid has as many areas as the largest Size, so any larger number means the same.
+  most = bounds.parse_count(text) else Size.largest()
+  if most >= 1 { most } else { none }
 }
 
 fn parse_answer(line: Line, direction: Direction, words: [Str]) -> Answer {

@@ -62,6 +62,15 @@ test "a mistake is reported with its line" {
   expect complaint("across 1 2 SOL\n...") == "1: this answer doesn't fit in the grid"
 }
 
+test "max-areas takes any whole number from 1 up, once" {
+  expect parse("..\nmax-areas 2").limits == Limits { max_areas: 2 }
+  expect complaint("..\nmax-areas 99999999999999999999999") == "accepted"
+  expect complaint("max-areas 1\n..\nmax-areas 1") == "3: max-areas is given twice"
+
+  value = each("", "0", "00", "-1", "+1", "1.5", "1..2", "1 2", "one")
+  expect complaint("..\nmax-areas {value}") == "2: max-areas takes a whole number, 1 or more"
+}
+
 // These are all the ways in which Unicode lets a line end.
 table Ending      | text: Str {
   line_feed       | "\n"

@@ -15,6 +15,7 @@ pub data Stop {
   room_across: Size,      // At most this many letters can follow directly in the row.
   room_down: Size,
   may_be_empty: Bool,
+  stops_left: Size,  // This many stops come after this one.
 } where choices is [_] or (choices is [first, second] and first != second)
 
 // Whether the sweep goes through the puzzle's own rows in turn, and not its columns.
@@ -31,12 +32,14 @@ pub fn plan(puzzle: Puzzle) -> List<Stop> {
   down: Direction = if is_upright { :down } else { :across }
   rooms_across = rooms(puzzle, across)
   rooms_down = rooms(puzzle, down)
+  rows = max(marks.width, marks.height()) + 1
+  columns = min(marks.width, marks.height()) + 1
 
   var stops = List<Stop>()
-  for row in 0..max(marks.width, marks.height()) + 1 {
+  for row in 0..rows {
     invariant stops.size == step_at(puzzle, row, 0) and begins_route(stops, puzzle)
 
-    for column in 0..min(marks.width, marks.height()) + 1 {
+    for column in 0..columns {
       invariant stops.size == step_at(puzzle, row, column) and begins_route(stops, puzzle)
 
       position = Position { row: 0, column: 0 }.moved(down, row).moved(across, column)
@@ -47,6 +50,7 @@ pub fn plan(puzzle: Puzzle) -> List<Stop> {
         room_across: rooms_across.get(position) else 0,
         room_down: rooms_down.get(position) else 0,
         may_be_empty: puzzle.may_be_empty(position),
+        stops_left: rows * columns - stops.size - 1,
       })
     }
   }

@@ -7,13 +7,20 @@ fn samples_of(text: Str, count: Size) -> List<Layout> {
   best_layouts(sampled, swept, Census.of(swept), count)
 }
 
-test "enough samples are all of the model's layouts, once each and best first" (seed: Int) {
-  case = model.random_case(seed)
+fn expect_all_samples(case: model.Case) {
   expected = case.layouts()
   offered = samples_of(case.file(), expected.size + 1)
   expect offered.map(sample => (sample.clues(), sample.singles()))
     == expected.map(found => (found.clues, found.singles)).sorted()
   expect Set.of(offered) == Set.of(expected.map(found => layout_of(found.rows.join("|"))))
+}
+
+test "enough samples are all of the model's layouts, once each and best first" (seed: Int) {
+  expect_all_samples(model.random_case(seed))
+}
+
+test "so they are under a limit on areas" (seed: Int) {
+  expect_all_samples(model.random_case_with_areas(seed))
 }
 
 test "in a grid too large for the model, the samples are all the counted layouts, best first" {
