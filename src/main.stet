@@ -6,13 +6,9 @@ import io
 import runtime
 import system
 import tasks
-import ./census { Census }
-import ./diagram { Diagram }
-import ./layout { Layout }
 import ./puzzle { Puzzle }
 import ./puzzle_file { Mistake }
-import ./report
-import ./samples
+import ./study
 
 // Counts the legal layouts of a Swedish picture crossword, and shows which squares are forced.
 //
@@ -54,22 +50,6 @@ fn read_puzzle(options: Options) -> Puzzle {
   puzzle_file.parse(input.utf8() else fail Mistake { message: "the puzzle isn't UTF-8 text" })
 }
 
-type Findings { report: Text, has_layout: Bool }
-
-fn study(puzzle: Puzzle, sample_count: Size) -> Findings {
-  // A puzzle that can be laid out is never called impossible, or the other way around.
-  claim result.has_layout == any layout: Layout { layout.keeps_promises(puzzle) }
-
-  diagram = Diagram(puzzle)
-  census = Census.of(diagram)
-  proof census.has_a_layout_behind_it(puzzle)
-  offered = samples.best_layouts(puzzle, diagram, census, sample_count)
-  Findings {
-    report: report.text(puzzle, diagram, census, offered),
-    has_layout: not census.by_clues.is_empty(),
-  }
-}
-
 fn out_of_memory(allowed: Megabytes) -> Text {
   needs = "the sweep and its samples need"
   advice = "Narrow the grid, fix more of it or ask for fewer samples"
@@ -97,7 +77,7 @@ fn main() -> u8 {
   limits = tasks.Limits { memory: options.memory * megabyte }
   findings = tasks.isolated(
     limits: limits,
-    () => study(puzzle, options.samples),
+    () => study.findings(puzzle, options.samples),
   ) catch tasks.StopReport(stop) {
     if stop.reason is not :memory { panic("the sweep was stopped: {stop}") }
     return complain(exit_too_large, out_of_memory(options.memory))

@@ -176,3 +176,21 @@ test "a sample says that it has separate areas even if the limit allows them" wi
 
   expect_report("-n 1", "max-areas 2\n{small_grid}", expected)
 }
+
+test "if max-areas leaves no layout, the report gives the fewest areas" with scenarios {
+  with_tool(() => {
+    stdout = "Legal layouts: 0\n"
+      + "The letters fall into at least 3 separate areas, and max-areas is 1.\n"
+    expect run_command("-n 1", input: "max-areas 1\ndown 3 1 ÖL\nacross 1 4 ÅR\n{small_grid}")
+      == CommandResult { exit_code: 1, stdout }
+  })
+}
+
+test "max-areas isn't blamed if there's no layout without it" with scenarios {
+  with_tool(() => {
+    stdout = "Legal layouts: 0\n"
+      + "The words can be laid out, but not within the limits on clue squares and singles.\n"
+    expect run_command("-n 1", input: "clues 11..\nmax-areas 1\n...#...\n...#...\n...#...\n")
+      == CommandResult { exit_code: 1, stdout }
+  })
+}

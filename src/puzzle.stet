@@ -95,6 +95,10 @@ spec fn Answer.is_marked_in(self, marks: Grid<Mark>) -> Bool {
 
 pub fn Puzzle.new(take marks: Grid<Mark>, limits: Limits) -> Puzzle { Puzzle { marks, limits } }
 
+pub fn Puzzle.with_max_areas(self, max_areas: Size?) -> Puzzle {
+  Puzzle { ..self, limits: Limits { ..@limits, max_areas } }
+}
+
 // The grid's edge stops a word just as the picture does, so all that's outside counts as picture.
 pub fn Puzzle.mark(self, at: Position) -> Mark { @marks.get(at) else :picture }
 

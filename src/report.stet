@@ -12,7 +12,7 @@ pub fn text(puzzle: Puzzle, diagram: Diagram, census: Census, samples: [Layout])
   proved require census.is_right_for(puzzle)
   proved require every sample in samples { sample.keeps_promises(puzzle) }
 
-  if census.by_clues.is_empty() { return "Legal layouts: 0\n{why_none(puzzle, diagram)}\n" }
+  if census.by_clues.is_empty() { return no_layouts(why_none(puzzle, diagram)) }
 
   var sections: List<Text> = [
     "Legal layouts: {census.total().decimal().with_commas()}\n",
@@ -30,6 +30,13 @@ const legend = """
   > clue across  v clue down  + both clues
 
   """
+
+fn no_layouts(cause: Str) -> Text { "Legal layouts: 0\n{cause}\n" }
+
+// The whole report for a puzzle that only has layouts without its limit on areas.
+pub fn too_many_areas(fewest: Size, allowed: Size) -> Text {
+  no_layouts("The letters fall into at least {fewest} separate areas, and max-areas is {allowed}.")
+}
 
 fn why_none(puzzle: Puzzle, diagram: Diagram) -> Text {
   for answer in puzzle.answers {

@@ -1,0 +1,50 @@
+// Runs the sweeps that a puzzle's report needs. That's one, unless max-areas leaves no layout.
+import ./areas
+import ./census { Census }
+import ./diagram { Diagram }
+import ./layout { Layout }
+import ./puzzle { Puzzle }
+import ./report
+import ./samples
+
+pub data Findings { report: Text, has_layout: Bool, first_sample: Layout? = none }
+
+pub fn findings(puzzle: Puzzle, sample_count: Size) -> Findings {
+  // A puzzle that can be laid out is never called impossible, or the other way around.
+  claim result.has_layout == any layout: Layout { layout.keeps_promises(puzzle) }
+
+  found = sweep(puzzle, sample_count)
+  if found.has_layout { return found }
+  allowed = puzzle.limits.max_areas else return found
+
+  unlimited = sweep(puzzle.with_max_areas(none), 1)
+  sample = unlimited.first_sample else return unlimited
+  fewest = fewest_areas(puzzle, allowed, areas.count(sample.squares))
+  Findings { report: report.too_many_areas(fewest, allowed), has_layout: false }
+}
+
+fn sweep(puzzle: Puzzle, sample_count: Size) -> Findings {
+  claim result.has_layout == any layout: Layout { layout.keeps_promises(puzzle) }
+
+  diagram = Diagram(puzzle)
+  census = Census.of(diagram)
+  proof census.has_a_layout_behind_it(puzzle)
+  offered = samples.best_layouts(puzzle, diagram, census, sample_count)
+  Findings {
+    report: report.text(puzzle, diagram, census, offered),
+    has_layout: not census.by_clues.is_empty(),
+    first_sample: offered.first(),
+  }
+}
+
+// Returns the lowest max-areas that leaves a layout, given one that doesn't and one that does.
+fn fewest_areas(puzzle: Puzzle, too_few: Size, enough: Size) -> Size {
+  var low = too_few, high = enough
+  while low + 1 < high {
+    // A looser limit costs more memory, so this never tries one that's far above the answer.
+    limit = min((low + high) / 2, max(2 * low, 1))
+    if sweep(puzzle.with_max_areas(limit), 0).has_layout { high = limit } else { low = limit }
+  }
+
+  high
+}

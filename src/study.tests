@@ -1,0 +1,37 @@
+import ./helpers { puzzle_of }
+import ./model { Case }
+
+fn refusal(fewest: Int, allowed: Int) -> Findings {
+  cause = "The letters fall into at least {fewest} separate areas, and max-areas is {allowed}."
+  Findings { report: "Legal layouts: 0\n{cause}\n", has_layout: false }
+}
+
+test "every limit below the model's fewest areas is told that number" (seed: Int) {
+  case = model.random_case(seed)
+  fewest = case.layouts().map(found => found.areas).min() else return
+  for most_areas in 1..fewest {
+    expect findings(puzzle_of(Case { ..case, most_areas }.file()), 0) == refusal(fewest, most_areas)
+  }
+
+  expect fewest == 0 or fewest_areas(puzzle_of(case.file()), 0, 20) == fewest
+}
+
+test "with no layout either way, the report is what it would be without the limit" (seed: Int) {
+  case = model.spoiled_case(seed) else return
+  if not case.layouts().is_empty() { return }
+
+  limited = Case { ..case, most_areas: 1 }
+  expect findings(puzzle_of(limited.file()), 3) == findings(puzzle_of(case.file()), 3)
+}
+
+test "the fewest areas may be far above the limit, and depend on the other limits" {
+  strip = "max-areas 2|length 2..3|{".".repeat(400)}"
+  expect findings(puzzle_of(strip), 1) == refusal(100, 2)
+  expect findings(puzzle_of("clues 120..|{strip}"), 1) == refusal(119, 2)
+}
+
+test "the best sample needn't have the fewest areas" {
+  written = "length 2..3|#....|.....|.....|....."
+  expect findings(puzzle_of(written), 1).report.contains(", 3 separate areas\n")
+  expect findings(puzzle_of("max-areas 1|{written}"), 1) == refusal(2, 1)
+}
