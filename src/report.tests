@@ -4,6 +4,7 @@ import ./diagram { Diagram }
 import ./helpers { layout_of, puzzle_of }
 import ./model { Case, Cell, Fixed }
 import ./samples { best_layouts }
+import ./study
 
 fn report_on(written: Str) -> Text {
   given = puzzle_of(written)
@@ -145,7 +146,13 @@ test "the report shows the model's totals and forced squares, and the answers' l
 }
 
 test "the independent counter agrees on the model's puzzles" (seed: Int) {
-  written = model.random_case(seed).file()
+  case = if each(false, true) {
+    model.random_case_with_areas(seed)
+  } else {
+    model.random_case(seed)
+  }
+
+  written = case.file()
   expect recount.gist(report_on(written)) == recount.expected_gist(written)
 }
 
@@ -178,4 +185,19 @@ test "and on puzzles that are too large for the model" {
   }
 
   expect telling >= 10
+}
+
+test "and on such puzzles, limited to as many areas as their best layout has" {
+  set_time_limit(120s)
+  var telling = 0
+  for seed in 0..40 {
+    var case = Case { ..medium_case(seed), allows_empty_clues: false }
+    best = study.findings(puzzle_of(case.file()), 1).first_sample else continue
+    case.most_areas = areas.count(best.squares)
+    expected = recount.expected_gist(case.file())
+    expect recount.gist(report_on(case.file())) == expected
+    telling += Int(expected.any(line => line.contains(".")))
+  }
+
+  expect telling >= 5
 }

@@ -26,7 +26,36 @@ fn has(squares: Squares, at: Int) -> Bool { ((squares[at / 64] >> (at % 64)) & 1
 // that it has no neighbor in its row.
 type Column { letters: u8 = 0, is_stray: Bool = false }
 
-type State { row_letters: u8 = 0, columns: [Column; 12] = [Column {}; 12] }
+// `labels` has the area of the last square in each column, or 0 if that's no letter. Areas are
+// numbered as they appear there.
+type Areas { labels: [u8; 12] = [0; 12], closed: u8 = 0 }
+
+fn Areas.filled(self, column: Int, symbol: Char) -> Areas {
+  var next = self
+  next.labels[column] = 0
+  if symbol == '_' {
+    touched = @labels[max(column - 1, 0)..=column]
+    for at, label in @labels {
+      if at == column or (label != 0 and touched.has(label)) { next.labels[at] = 15 }
+    }
+  } else if @labels[column] != 0 and not next.labels.has(@labels[column]) {
+    next.closed += 1
+  }
+
+  var numbers: [u8; 16] = [0; 16], used: u8 = 0
+  for edit label in next.labels {
+    if label != 0 and numbers[label] == 0 {
+      used += 1
+      numbers[label] = used
+    }
+
+    label = numbers[label]
+  }
+
+  next
+}
+
+type State { row_letters: u8 = 0, columns: [Column; 12] = [Column {}; 12], areas: Areas = Areas {} }
 
 // Some layouts, by their numbers of clue squares and singles.
 type Bundles = Map<(Int, Int), Bundle>
@@ -38,6 +67,7 @@ type Sheet {
   lengths: (Int, Int) = (0, no_limit),
   clues: (Int, Int) = (0, no_limit),
   most_singles: Int = no_limit,
+  most_areas: Int = no_limit,
   allows_empty_clues: Bool = false,
 }
 
@@ -57,6 +87,7 @@ fn Sheet.parse(text: Str) -> Sheet {
       ["length", value] => sheet.lengths = range(value)
       ["clues", value] => sheet.clues = range(value)
       ["max-singles", value] => sheet.most_singles = number(value)
+      ["max-areas", value] => sheet.most_areas = number(value)
       ["empty-clues", "anywhere"] => sheet.allows_empty_clues = true
       ["across", y, x, word] => sheet.write(word, (number(y) - 1, number(x) - 1), (0, 1))
       ["down", y, x, word] => sheet.write(word, (number(y) - 1, number(x) - 1), (1, 0))
@@ -106,6 +137,9 @@ type Place { y: Int, x: Int, column: Int, left_in_row: Int, left_in_column: Int 
 // Returns the next state and its new singles, or none if the symbol breaks a rule.
 fn Sheet.filled(self, state: State, at: Place, symbol: Char) -> (State, Int)? {
   var next = state
+  if @most_areas != no_limit { next.areas = state.areas.filled(at.column, symbol) }
+  if next.areas.closed > @most_areas { return none }
+
   (across, down) = (state.row_letters, state.columns[at.column].letters)
   if symbol == '_' {
     next.row_letters = try @one_more(across, at.left_in_row)
@@ -167,7 +201,12 @@ fn Sheet.layouts(self) -> Bundles {
     }
   }
 
-  states.swap_remove(State {}) else Map()
+  var finished: Bundles = Map()
+  for _, bundles in states {
+    for totals, bundle in bundles { finished.get_or_insert(totals, Bundle {}).include(bundle) }
+  }
+
+  finished
 }
 
 // Returns what a report should say before its samples, in the form that `gist` gives.

@@ -60,5 +60,14 @@ expect_text err "this machine's 24 MB"
 expect_exit 4 "$PROGRAM" medium --memory 80 --samples 1000000
 expect_text err 'fewer samples'
 
+# The memory limit covers the sweep with max-areas, and those that find the fewest areas. Here the
+# first ends at once, since the top row has two areas.
+{ echo 'max-areas 1'; cat wide; } > wide_connected
+expect_exit 4 "$PROGRAM" wide_connected --memory 100
+{ printf 'max-areas 1\n?___#?___\n#########\n'; cat medium; } > parted
+expect_exit 4 "$PROGRAM" parted --memory 10
+expect_exit 1 "$PROGRAM" parted
+expect_text out 'at least 3 separate areas'
+
 expect_exit 0 "$PROGRAM" --help
 expect_text out usage
