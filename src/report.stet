@@ -119,6 +119,13 @@ fn sample_section(puzzle: Puzzle, sample: Layout, number: Int) -> Text {
 }
 
 fn areas_warning(sample: Layout) -> Text {
+  spec total = areas.total(sample.squares)
+  claim if total < 2 {
+    result == ""
+  } else {
+    result == ", " + signed_decimal(total) + " separate areas"
+  }
+
   count = areas.count(sample.squares)
   if count >= 2 { ", {count} separate areas" } else { "" }
 }
