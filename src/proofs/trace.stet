@@ -1,0 +1,249 @@
+// How a layout's letters join up in the order of a route, where a square is known by its step. This
+// proves that each area ends at exactly one letter, which shows when the sweep is a row past it.
+import ../areas { are_adjacent, are_joined }
+import ../grid { Grid, Position, Square }
+import ../puzzle { Puzzle }
+import ../route { Stop, heading, last_column, last_row }
+
+pub spec data Trace { squares: Grid<Square>, puzzle: Puzzle, stops: List<Stop> }
+
+pub spec fn Trace.is_valid(self) -> Bool {
+  opaque
+  route.is_route(@stops, @puzzle)
+    and @squares.width == @puzzle.marks.width
+    and @squares.rows.size == @puzzle.marks.rows.size
+}
+
+// A square is this many steps after the one above it.
+pub spec fn Trace.width(self) -> Int { last_column(@puzzle) + 1 }
+
+spec fn Trace.position(self, step: Int) -> Position {
+  opaque
+  @stops.get(step)?.position else Position { row: -1, column: -1 }
+}
+
+pub spec fn Trace.is_letter(self, step: Int) -> Bool {
+  opaque
+
+  claim if result { 0 <= step < @stops.size }
+
+  areas.is_letter(@squares, @position(step))
+}
+
+// The newest letter that this one has been joined to by the squares before `end`.
+pub spec fn Trace.newest(self, end: Int, step: Int) -> Int {
+  decreases end
+  claim result == step or (step < result < end and @is_letter(result))
+
+  last = end - 1
+  if last <= max(step, 0) { return step }
+
+  before = @newest(last, step)
+  is_left = @is_letter(last - 1) and @newest(last, last - 1) == before
+  is_above = @is_letter(last - @width()) and @newest(last, last - @width()) == before
+  if @is_letter(last) and (is_left or is_above) { last } else { before }
+}
+
+// Whether this letter is still its own newest once the square below it has been placed.
+pub spec fn Trace.ends_area(self, step: Int) -> Bool {
+  @is_letter(step) and @newest(step + @width() + 1, step) == step
+}
+
+pub spec fn Trace.ends_before(self, end: Int) -> Int {
+  range_list(0, end).count(step => @ends_area(step))
+}
+
+pub proof fn Trace.settles(self, end: Int, step: Int) {
+  decreases end
+  claim @newest(end, @newest(end, step)) == @newest(end, step)
+
+  if end > 0 { @settles(end - 1, step) }
+}
+
+// Nothing can join a letter that's more than a row behind.
+proof fn Trace.stays_ended(self, end: Int, step: Int) {
+  require @is_letter(step), end > step + @width()
+  decreases end
+  claim (@newest(end, step) == step) == @ends_area(step)
+
+  if end > step + @width() + 1 { @stays_ended(end - 1, step) }
+}
+
+// The route's last row has no letters.
+pub proof fn Trace.has_row_after(self, step: Int) {
+  require @is_valid(), @is_letter(step)
+  claim step + @width() < @stops.size
+
+  unfold @is_valid()
+  prove @stops[step].row(@puzzle) < last_row(@puzzle)
+}
+
+// A letter's area ends at that letter or a later one.
+pub proof fn Trace.ends_later(self, step: Int) {
+  require @is_valid(), @is_letter(step)
+
+  spec last = @newest(@stops.size, step)
+  claim @ends_area(last) and @ends_before(step) < @ends_before(@stops.size)
+
+  @settles(@stops.size, step)
+  @has_row_after(last)
+  @stays_ended(@stops.size, last)
+  prove @ends_before(step)
+    <= @ends_before(last)
+    < @ends_before(last + 1)
+    <= @ends_before(@stops.size)
+}
+
+proof fn Trace.touches(self, earlier: Int, later: Int) {
+  require @is_valid(), @is_letter(earlier), @is_letter(later), earlier < later
+  claim are_adjacent(@position(earlier), @position(later))
+    == (earlier == later - 1 or earlier == later - @width())
+
+  unfold @is_valid()
+  (a, b) = (@stops[earlier], @stops[later])
+  rows = b.row(@puzzle) - a.row(@puzzle)
+  prove a.column < last_column(@puzzle) and b.column < last_column(@puzzle)
+  prove later - earlier == rows * @width() + b.column - a.column
+  prove if rows < 0 { rows * @width() <= -@width() }
+  prove if rows > 1 { rows * @width() >= 2 * @width() }
+}
+
+spec fn Trace.step_of(self, at: Position) -> Int {
+  opaque
+  (row, column) = if heading(@puzzle) == :across {
+    (at.row, at.column)
+  } else {
+    (at.column, at.row)
+  }
+
+  route.step_at(@puzzle, row, column)
+}
+
+proof fn Trace.visits(self, at: Position) {
+  require @is_valid(), areas.is_letter(@squares, at)
+  claim @position(@step_of(at)) == at and @is_letter(@step_of(at))
+
+  (row, column) = if heading(@puzzle) == :across {
+    (at.row, at.column)
+  } else {
+    (at.column, at.row)
+  }
+
+  route.visits(@stops, @puzzle, row, column)
+}
+
+proof fn Trace.visits_once(self, step: Int) {
+  require @is_valid(), @is_letter(step)
+  claim @step_of(@position(step)) == step and areas.is_letter(@squares, @position(step))
+}
+
+// A letter's newest is in its area.
+proof fn Trace.joins_newest(self, end: Int, step: Int) {
+  require @is_valid(), @is_letter(step)
+  decreases end
+  claim are_joined(@squares, @position(@newest(end, step)), @position(step))
+
+  last = end - 1
+  if last <= step {
+    areas.joins_itself(@squares, @position(step))
+  } else {
+    @joins_newest(last, step)
+    before = @newest(last, step)
+    if @newest(end, step) != before {
+      is_left = @is_letter(last - 1) and @newest(last, last - 1) == before
+      next = if is_left { last - 1 } else { last - @width() }
+      @touches(next, last)
+      @joins_newest(last, next)
+      areas.joins_adjacent(@squares, @position(last), @position(next))
+      areas.joins_back(@squares, @position(before), @position(next))
+      areas.joins_through(@squares, @position(last), @position(next), @position(before))
+      areas.joins_through(@squares, @position(last), @position(before), @position(step))
+    }
+  }
+}
+
+proof fn Trace.neighbors_share_newest(self, end: Int, earlier: Int, later: Int) {
+  require @is_letter(earlier), @is_letter(later), later < end
+  require earlier == later - 1 or earlier == later - @width()
+  decreases end
+  claim @newest(end, earlier) == @newest(end, later)
+
+  if later < end - 1 { @neighbors_share_newest(end - 1, earlier, later) }
+}
+
+spec fn Trace.last_letter(self, at: Position) -> Int { @newest(@stops.size, @step_of(at)) }
+
+// In the end, all the letters of an area have the same newest.
+proof fn Trace.area_shares_newest(self, a: Position, b: Position) {
+  require @is_valid(), are_joined(@squares, a, b)
+  claim @last_letter(a) == @last_letter(b)
+
+  prove every at: Position {
+    every next: Position {
+      if areas.is_letter(@squares, at)
+          and areas.is_letter(@squares, next)
+          and are_adjacent(at, next) {
+        @last_letter(at) == @last_letter(next)
+      }
+    }
+  } by {
+    @visits(at)
+    @visits(next)
+    (earlier, later) = (min(@step_of(at), @step_of(next)), max(@step_of(at), @step_of(next)))
+    @touches(earlier, later)
+    @neighbors_share_newest(@stops.size, earlier, later)
+  }
+
+  areas.spreads(
+    @squares,
+    a,
+    b,
+    at => areas.is_letter(@squares, at) and @last_letter(at) == @last_letter(a),
+  )
+}
+
+spec fn Trace.last_letters(self, end: Int) -> [Position] {
+  claim result.size == @ends_before(end)
+  claim every step in 0..end {
+    if @ends_area(step) { result.has(@position(step)) }
+  }
+
+  if end <= 0 { return [] }
+  @last_letters(end - 1) + if @ends_area(end - 1) { [@position(end - 1)] } else { [] }
+}
+
+// No area ends twice.
+proof fn Trace.ends_apart(self, end: Int) {
+  require @is_valid()
+  decreases end
+  claim areas.are_apart(@squares, @last_letters(end))
+  claim every at in @last_letters(end) { @last_letter(at) < end }
+
+  step = end - 1
+  if end > 0 { @ends_apart(step) }
+  if @ends_area(step) {
+    @visits_once(step)
+    @has_row_after(step)
+    @stays_ended(@stops.size, step)
+    prove every at in @last_letters(step) { not are_joined(@squares, at, @position(step)) } by {
+      if are_joined(@squares, at, @position(step)) { @area_shares_newest(at, @position(step)) }
+    }
+  }
+}
+
+pub proof fn Trace.counts_areas(self) {
+  require @is_valid()
+  claim @ends_before(@stops.size) == areas.total(@squares)
+
+  lasts = @last_letters(@stops.size)
+  @ends_apart(@stops.size)
+  prove every at: Position {
+    if areas.is_letter(@squares, at) { areas.reaches(@squares, lasts, at) }
+  } by {
+    @visits(at)
+    @ends_later(@step_of(at))
+    @joins_newest(@stops.size, @step_of(at))
+  }
+
+  areas.counts_areas(@squares, lasts)
+}
