@@ -17,11 +17,11 @@ part proofs/frontier
 type Line { run: Run = Run {}, owes_word: Bool = false }
 
 // It only has `pieces` if areas are limited, since they make for many more frontiers.
-pub type Frontier { row: Line = Line {}, columns: List<Line>, pieces: Pieces? }
+pub type Frontier { row: Line = Line {}, columns: List<Line>, pub readonly pieces: Pieces? }
 
 // Returns the frontier before the first of these stops.
 pub fn Frontier.new(stops: [Stop], limits: Limits) -> Frontier {
-  claim result.is_blank(stops[stops.size - 1].column + 1)
+  claim result.is_blank(stops[stops.size - 1].column + 1, limits)
 
   width = stops[stops.size - 1].column + 1
   Frontier {

@@ -110,6 +110,8 @@ fn Layout.is_within(self, limits: Limits) -> Bool {
 }
 
 fn Layout.has_few_enough_areas(self, limits: Limits) -> Bool {
+  claim result == @keeps_area_limit(limits)
+
   most = limits.max_areas else return true
   areas.count(@squares) <= most
 }
@@ -121,6 +123,7 @@ pub spec fn Layout.keeps_promises(self, puzzle: Puzzle) -> Bool {
     and @every_clue_has_a_purpose(puzzle)
     and @keeps_marks(puzzle)
     and @keeps_limits(puzzle.limits)
+    and @keeps_area_limit(puzzle.limits)
     and every answer in puzzle.answers { @is_whole_word(answer) }
 }
 
@@ -203,6 +206,19 @@ pub spec fn Layout.single_total(self) -> Int {
 
 pub spec fn Layout.keeps_limits(self, limits: Limits) -> Bool {
   limits.clues.includes(@clue_total()) and limits.affords(@single_total())
+}
+
+pub spec fn Layout.keeps_area_limit(self, limits: Limits) -> Bool {
+  if limits.max_areas is some(most) { areas.total(@squares) <= most }
+}
+
+// With max-areas 1, a solver can work from any letter of a legal layout to any other.
+pub proof fn no_letter_is_walled_off(layout: Layout, puzzle: Puzzle, a: Position, b: Position) {
+  require layout.keeps_promises(puzzle), puzzle.limits.max_areas == 1
+  require layout.squares.get(a) == :letter, layout.squares.get(b) == :letter
+  claim areas.are_joined(layout.squares, a, b)
+
+  if not areas.are_joined(layout.squares, a, b) { areas.has_area_for_each(layout.squares, [a, b]) }
 }
 
 // The picture is exactly where it was marked, and each ? is a clue square and each _ a letter.

@@ -125,6 +125,15 @@ proof fn needs_as_many(squares: Grid<Square>, apart: [Position], reaching: [Posi
   pigeonhole_in_range(apart, at => area_number(squares, reaching, at), 0, reaching.size)
 }
 
+pub proof fn has_area_for_each(squares: Grid<Square>, letters: [Position]) {
+  require are_apart(squares, letters)
+  claim letters.size <= total(squares)
+
+  places = places_above(squares, squares.rows.size)
+  picks_first_letters(squares, places)
+  needs_as_many(squares, letters, first_letters(squares, places))
+}
+
 // A list that has exactly one letter from each area is as long as the number of areas.
 pub proof fn counts_areas(squares: Grid<Square>, letters: [Position]) {
   require are_apart(squares, letters), reaches_all(squares, letters)
@@ -132,8 +141,8 @@ pub proof fn counts_areas(squares: Grid<Square>, letters: [Position]) {
 
   places = places_above(squares, squares.rows.size)
   picks_first_letters(squares, places)
-  needs_as_many(squares, letters, first_letters(squares, places))
   needs_as_many(squares, first_letters(squares, places), letters)
+  has_area_for_each(squares, letters)
 }
 
 // Whether `left` has all the letters but those in the areas of `firsts`.

@@ -1,5 +1,5 @@
 // The proof that a frontier gets past every square of a layout exactly if its words, letters and
-// clue squares are legal.
+// clue squares are legal, and its pieces get past too.
 part of frontier
 
 // A layout as the sweep sees it.
@@ -86,6 +86,7 @@ pub spec fn Frontier.stands_for(self, view: View, row: Int, column: Int) -> Bool
   opaque
   lengths = view.puzzle.limits.word_length
   @columns.size == last_column(view.puzzle) + 1
+    and (if @pieces is some(tracked) { tracked.width() == @columns.size })
     and (every at in 0..@columns.size { @has_column(view, at, row, column) })
     and @row.run.stands_for(view.row(row), column, lengths)
     and @row.owes_word == view.needs_word(row, column - 1 - Int(view.is_letter(row, column - 1)))
@@ -93,8 +94,23 @@ pub spec fn Frontier.stands_for(self, view: View, row: Int, column: Int) -> Bool
     and view.has_paid_before(row, column)
 }
 
-pub spec fn Frontier.is_blank(self, width: Int) -> Bool {
-  @row == Line {} and @columns.size == width and every line in @columns { line == Line {} }
+pub spec fn Frontier.is_blank(self, width: Int, limits: Limits) -> Bool {
+  @row == Line {}
+    and @columns.size == width
+    and (every line in @columns { line == Line {} })
+    and match limits.max_areas {
+      some(most) => @pieces is some(tracked) and tracked.is_blank(width, most)
+      none => @pieces is none
+    }
+}
+
+pub spec fn Frontier.has_too_many_areas(self, square: Square, stop: Stop) -> Bool {
+  @pieces is some(tracked) and tracked.refuses(square, stop)
+}
+
+pub spec fn Frontier.has_pieces_after(self, before: Frontier, square: Square, stop: Stop) -> Bool {
+  earlier = before.pieces else return @pieces is none
+  @pieces is some(tracked) and tracked.follows(earlier, square, stop)
 }
 
 spec fn View.has_size(self) -> Bool {
@@ -108,7 +124,7 @@ proof fn lines_cross(view: View, row: Int, column: Int) {
 }
 
 pub proof fn starts(blank: Frontier, view: View) {
-  require blank.is_blank(last_column(view.puzzle) + 1)
+  require blank.is_blank(last_column(view.puzzle) + 1, view.puzzle.limits)
   claim blank.stands_for(view, 0, 0)
 }
 
@@ -134,8 +150,10 @@ pub proof fn places_letter(before: Frontier, view: View, stop: Stop, row: Int) {
   claim before.after(:letter, stop, view.puzzle.limits) returns _
   claim if before.after(:letter, stop, view.puzzle.limits) returns outcome {
     match outcome {
-      some((after, singles)) => after.stands_for(view, row, stop.column + 1) and singles == 0
-      none => not view.is_legal()
+      some((after, singles)) => after.stands_for(view, row, stop.column + 1)
+        and singles == 0
+        and after.has_pieces_after(before, :letter, stop)
+      none => not view.is_legal() or before.has_too_many_areas(:letter, stop)
     }
   }
 
@@ -158,7 +176,8 @@ pub proof fn places_other(before: Frontier, view: View, stop: Stop, row: Int) {
         and singles
           == Int(view.layout.is_alone(across, row, stop.column - 1))
             + Int(view.layout.is_alone(across.other(), stop.column, row - 1))
-      none => not view.is_legal()
+        and after.has_pieces_after(before, view.square(row, stop.column), stop)
+      none => not view.is_legal() or before.has_too_many_areas(view.square(row, stop.column), stop)
     }
   }
 

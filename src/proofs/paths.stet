@@ -3,8 +3,10 @@
 import ../frontier { Frontier, View }
 import ../grid { Direction, Grid, Position, Square }
 import ../layout { Layout, all_agree, lists_legal_layouts }
+import ../pieces
 import ../puzzle { Answer, Puzzle, allows }
 import ../route { Stop, heading, last_column, last_row }
+import ./trace { Trace }
 
 part listing
 
@@ -13,7 +15,7 @@ pub spec data Course { puzzle: Puzzle, stops: List<Stop>, start: Frontier }
 
 pub spec fn Course.is_valid(self) -> Bool {
   opaque
-  route.is_route(@stops, @puzzle) and @start.is_blank(last_column(@puzzle) + 1)
+  route.is_route(@stops, @puzzle) and @start.is_blank(last_column(@puzzle) + 1, @puzzle.limits)
 }
 
 pub spec data Progress { frontier: Frontier, clues: Int = 0, singles: Int = 0 }
@@ -75,13 +77,24 @@ spec fn Progress.is_at(self, view: View, row: Int, column: Int) -> Bool {
     and @has_totals_at(view.layout, heading(view.puzzle), row, column)
 }
 
+spec fn Course.trace_of(self, layout: Layout) -> Trace {
+  Trace { squares: layout.squares, puzzle: @puzzle, stops: @stops }
+}
+
+// Whether the frontier has the layout's pieces, or else areas aren't limited.
+spec fn Progress.has_pieces_at(self, traced: Trace, step: Int, column: Int) -> Bool {
+  most = traced.puzzle.limits.max_areas else return @frontier.pieces is none
+  @frontier.pieces is some(tracked) and tracked.stands_for(traced, most, step, column)
+}
+
 // Whether the sweep of a layout gets to this square as it should, or has been right to refuse it.
 spec fn Course.is_right_at(self, layout: Layout, row: Int, column: Int) -> Bool {
   view = View { layout, puzzle: @puzzle }
   step = route.step_at(@puzzle, row, column)
   0 <= step <= @stops.size and match @sweep(@path_of(layout)[..step]) {
-    some(swept) => swept.is_at(view, row, column)
-    none => not view.is_legal()
+    some(swept) =>
+      swept.is_at(view, row, column) and swept.has_pieces_at(@trace_of(layout), step, column)
+    none => not (view.is_legal() and layout.keeps_area_limit(@puzzle.limits))
   }
 }
 
@@ -120,11 +133,30 @@ proof fn sweeps_square(course: Course, layout: Layout, row: Int, column: Int) {
       frontier.places_other(before.frontier, view, course.stops[step], row)
     }
 
+    if before.frontier.pieces is some(tracked) and course.puzzle.limits.max_areas is some(most) {
+      course.trace_of(layout).has_stop(step)
+      pieces.places(tracked, course.trace_of(layout), most, path[step], step)
+    }
+
     if course.sweep(path[..step + 1]) is some(after) {
       adds_square(before, after, layout, heading(course.puzzle), row, column)
       prove after.has_totals_at(layout, heading(course.puzzle), row, column + 1)
     }
   }
+}
+
+proof fn adds_row(swept: Progress, layout: Layout, across: Direction, row: Int) {
+  spec columns = layout.squares.extent(across)
+
+  require row >= 0, swept.has_totals_at(layout, across, row, columns + 1)
+
+  claim swept.has_totals_at(layout, across, row + 1, 0)
+
+  // The square beyond the edge adds nothing.
+  prove hidden_singles(layout, across, row, columns + 1)
+      == hidden_singles(layout, across, row, columns)
+    and hidden_singles(layout, across, row - 1, columns + 1)
+      == hidden_singles(layout, across, row - 1, columns)
 }
 
 proof fn sweeps_to_next_row(course: Course, layout: Layout, row: Int) {
@@ -136,7 +168,10 @@ proof fn sweeps_to_next_row(course: Course, layout: Layout, row: Int) {
   prove step == route.step_at(course.puzzle, row, last_column(course.puzzle) + 1)
   if course.sweep(course.path_of(layout)[..step]) is some(swept) {
     frontier.starts_next_row(swept.frontier, View { layout, puzzle: course.puzzle }, row)
-    prove swept.has_totals_at(layout, heading(course.puzzle), row + 1, 0)
+    adds_row(swept, layout, heading(course.puzzle), row)
+    if swept.frontier.pieces is some(tracked) and course.puzzle.limits.max_areas is some(most) {
+      pieces.starts_next_row(tracked, course.trace_of(layout), most, step)
+    }
   }
 }
 
@@ -198,6 +233,10 @@ pub proof fn accepts_legal_layouts(course: Course, layout: Layout) {
   if course.sweep(path) is some(end) {
     frontier.finishes(end.frontier, view)
     final_totals(end, layout, heading(course.puzzle))
+    if end.frontier.pieces is some(tracked) and course.puzzle.limits.max_areas is some(most) {
+      pieces.finishes(tracked, course.trace_of(layout), most)
+    }
+
     prove every answer in course.puzzle.answers { layout.is_whole_word(answer) } by {
       marks_keep_answer(layout, course.puzzle, answer)
     }

@@ -45,7 +45,9 @@ pub spec fn Stop.fits(self, puzzle: Puzzle) -> Bool {
 
 spec fn begins_route(stops: [Stop], puzzle: Puzzle) -> Bool {
   every step, stop in stops {
-    stop.fits(puzzle) and step == step_at(puzzle, stop.row(puzzle), stop.column)
+    stop.fits(puzzle)
+      and step == step_at(puzzle, stop.row(puzzle), stop.column)
+      and step + 1 + stop.stops_left == step_at(puzzle, last_row(puzzle) + 1, 0)
   }
 }
 

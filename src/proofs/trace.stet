@@ -69,6 +69,21 @@ proof fn Trace.stays_ended(self, end: Int, step: Int) {
   if end > step + @width() + 1 { @stays_ended(end - 1, step) }
 }
 
+pub proof fn Trace.has_stop(self, step: Int) {
+  require @is_valid(), 0 <= step < @stops.size
+
+  spec stop = @stops[step]
+  claim stop.column < @width() and stop.stops_left == @stops.size - step - 1
+  claim @is_letter(step)
+    == (@squares.along(heading(@puzzle), stop.row(@puzzle), stop.column) == :letter)
+  claim if stop.column == 0 { not @is_letter(step - 1) }
+
+  unfold @is_valid()
+  if stop.column == 0 and step > 0 {
+    route.visits(@stops, @puzzle, stop.row(@puzzle) - 1, last_column(@puzzle))
+  }
+}
+
 // The route's last row has no letters.
 pub proof fn Trace.has_row_after(self, step: Int) {
   require @is_valid(), @is_letter(step)

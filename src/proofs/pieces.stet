@@ -1,0 +1,151 @@
+// The proof that pieces get past every square of a layout exactly if it has few enough areas.
+part of pieces
+
+pub spec fn Pieces.width(self) -> Int { @open.size }
+
+spec fn Pieces.piece(self, at: Int) -> Size? {
+  if 0 <= at < @open.size { @open[at] } else { none }
+}
+
+pub spec fn Pieces.is_blank(self, width: Int, max_areas: Int) -> Bool {
+  @open.size == width and @spare == max_areas and every piece in @open { piece is none }
+}
+
+spec fn Pieces.piece_after(self, square: Square, column: Size, at: Int) -> Size? {
+  piece = @piece(at)
+  if square != :letter {
+    return if at == column { none } else { piece }
+  }
+
+  is_joined = piece is not none and (piece == @piece(column) or piece == @piece(column - 1))
+  if at == column or is_joined { some(column) } else { piece }
+}
+
+spec fn Pieces.finished_by(self, square: Square, column: Size) -> Int {
+  Int(square != :letter and @piece(column) == column)
+}
+
+pub spec fn Pieces.refuses(self, square: Square, stop: Stop) -> Bool {
+  opaque
+  is_open = any at in 0..@open.size { @piece_after(square, stop.column, at) is not none }
+  @finished_by(square, stop.column) + Int(is_open) > @spare
+}
+
+pub spec fn Pieces.follows(self, before: Pieces, square: Square, stop: Stop) -> Bool {
+  opaque
+  @open.size == before.open.size
+    and @spare == min(before.spare - before.finished_by(square, stop.column), stop.stops_left)
+    and every at in 0..@open.size { @piece(at) == before.piece_after(square, stop.column, at) }
+}
+
+// The step of the latest square in column `at`, when the sweep is at this step and column.
+spec fn latest(trace: Trace, step: Int, column: Int, at: Int) -> Int {
+  step - column + at - if at < column { 0 } else { trace.width() }
+}
+
+spec fn is_right_piece(piece: Size?, trace: Trace, step: Int, column: Int, at: Int) -> Bool {
+  square = latest(trace, step, column, at)
+  name = piece else return not trace.is_letter(square)
+  trace.is_letter(square)
+    and name < trace.width()
+    and latest(trace, step, column, name) == trace.newest(step, square)
+}
+
+// Whether these are the layout's pieces just before this step, with the limit kept so far.
+pub spec fn Pieces.stands_for(self, trace: Trace, max_areas: Int, step: Int, column: Int) -> Bool {
+  opaque
+  (spare, steps_left) =
+    (max_areas - trace.ends_before(step - trace.width()), trace.stops.size - step)
+  @open.size == trace.width()
+    and spare >= 0
+    and min(@spare, steps_left) == min(spare, steps_left)
+    and every at in 0..@open.size { is_right_piece(@piece(at), trace, step, column, at) }
+}
+
+pub proof fn starts(blank: Pieces, trace: Trace, max_areas: Int) {
+  require blank.is_blank(trace.width(), max_areas)
+  claim blank.stands_for(trace, max_areas, 0, 0)
+}
+
+proof fn renames_piece(
+  before: Pieces,
+  trace: Trace,
+  square: Square,
+  step: Int,
+  column: Size,
+  at: Int,
+) {
+  require before.width() == trace.width(),
+    column < trace.width(),
+    0 <= at < trace.width(),
+    step >= 0
+  require is_right_piece(before.piece(at), trace, step, column, at)
+  require is_right_piece(before.piece(column), trace, step, column, column)
+  require is_right_piece(before.piece(column - 1), trace, step, column, column - 1)
+  require (square == :letter) == trace.is_letter(step)
+  claim is_right_piece(before.piece_after(square, column, at), trace, step + 1, column + 1, at)
+}
+
+// The pieces still stand for the layout after one more square, or are right to refuse it.
+pub proof fn places(before: Pieces, trace: Trace, max_areas: Int, square: Square, step: Int) {
+  require trace.is_valid(),
+    0 <= step < trace.stops.size,
+    (square == :letter) == trace.is_letter(step)
+
+  spec stop = trace.stops[step]
+
+  require before.stands_for(trace, max_areas, step, stop.column)
+
+  claim if before.refuses(square, stop) { areas.total(trace.squares) > max_areas }
+  claim every after: Pieces {
+    if after.follows(before, square, stop) {
+      after.stands_for(trace, max_areas, step + 1, stop.column + 1)
+    }
+  }
+
+  (column, above) = (stop.column, step - trace.width())
+  trace.has_stop(step)
+  trace.counts_areas()
+  unfold before.stands_for(trace, max_areas, step, column)
+  prove every at in 0..trace.width() {
+    is_right_piece(before.piece_after(square, column, at), trace, step + 1, column + 1, at)
+  } by {
+    renames_piece(before, trace, square, step, column, at)
+  }
+
+  prove is_right_piece(before.piece(column), trace, step, column, column)
+  prove before.finished_by(square, column) == Int(trace.ends_area(above))
+  prove trace.ends_before(above + 1)
+    == trace.ends_before(above) + before.finished_by(square, column)
+  prove trace.ends_before(above + 1) <= areas.total(trace.squares)
+
+  // An open piece is part of an area that has yet to end.
+  prove every at in 0..trace.width() {
+    if before.piece_after(square, column, at) is not none {
+      trace.ends_before(above + 1) < areas.total(trace.squares) and stop.stops_left > 0
+    }
+  } by {
+    letter = latest(trace, step + 1, column + 1, at)
+    trace.has_row_after(letter)
+    trace.ends_later(letter)
+    prove trace.ends_before(above + 1) <= trace.ends_before(letter)
+  }
+}
+
+pub proof fn starts_next_row(swept: Pieces, trace: Trace, max_areas: Int, step: Int) {
+  require swept.stands_for(trace, max_areas, step, trace.width())
+  claim swept.stands_for(trace, max_areas, step, 0)
+}
+
+pub proof fn finishes(swept: Pieces, trace: Trace, max_areas: Int) {
+  require trace.is_valid(), swept.stands_for(trace, max_areas, trace.stops.size, 0)
+  claim areas.total(trace.squares) <= max_areas
+
+  trace.counts_areas()
+  last_row = trace.stops.size - trace.width()
+  prove every step in last_row..trace.stops.size { not trace.ends_area(step) } by {
+    if trace.is_letter(step) { trace.has_row_after(step) }
+  }
+
+  prove trace.ends_before(last_row) == trace.ends_before(trace.stops.size)
+}
