@@ -9,9 +9,27 @@ import ./samples
 
 pub data Findings { report: Text, has_layout: Bool, first_sample: Layout? = none }
 
+// Whether some layout has at most this many areas, and keeps all of the puzzle's other limits.
+spec fn is_enough(puzzle: Puzzle, count: Int) -> Bool {
+  any layout: Layout {
+    layout.keeps_promises(puzzle.with_max_areas(none)) and areas.total(layout.squares) <= count
+  }
+}
+
+spec fn is_fewest(puzzle: Puzzle, count: Int) -> Bool {
+  is_enough(puzzle, count) and not is_enough(puzzle, count - 1)
+}
+
 pub fn findings(puzzle: Puzzle, sample_count: Size) -> Findings {
   // A puzzle that can be laid out is never called impossible, or the other way around.
   claim result.has_layout == any layout: Layout { layout.keeps_promises(puzzle) }
+
+  // If only max-areas stands in the way, the report gives the fewest areas of any layout.
+  claim every fewest: Size {
+    if puzzle.limits.max_areas is some(most) and fewest > most and is_fewest(puzzle, fewest) {
+      result.report == report.too_many_areas(fewest, most)
+    }
+  }
 
   found = sweep(puzzle, sample_count)
   if found.has_layout { return found }
@@ -25,6 +43,10 @@ pub fn findings(puzzle: Puzzle, sample_count: Size) -> Findings {
 
 fn sweep(puzzle: Puzzle, sample_count: Size) -> Findings {
   claim result.has_layout == any layout: Layout { layout.keeps_promises(puzzle) }
+  claim match result.first_sample {
+    some(sample) => sample.keeps_promises(puzzle)
+    none => sample_count == 0 or not result.has_layout
+  }
 
   diagram = Diagram(puzzle)
   census = Census.of(diagram)
@@ -39,8 +61,13 @@ fn sweep(puzzle: Puzzle, sample_count: Size) -> Findings {
 
 // Returns the lowest max-areas that leaves a layout, given one that doesn't and one that does.
 fn fewest_areas(puzzle: Puzzle, too_few: Size, enough: Size) -> Size {
+  proved require not is_enough(puzzle, too_few) and is_enough(puzzle, enough)
+  claim is_fewest(puzzle, result)
+
   var low = too_few, high = enough
   while low + 1 < high {
+    invariant not is_enough(puzzle, low) and is_enough(puzzle, high)
+
     // A looser limit costs more memory, so this never tries one that's far above the answer.
     limit = min((low + high) / 2, max(2 * low, 1))
     if sweep(puzzle.with_max_areas(limit), 0).has_layout { high = limit } else { low = limit }
