@@ -58,9 +58,6 @@ pub fn count(squares: Grid<Square>) -> Size {
   var left = copy squares, found: Size = 0
   spec var firsts: List<Position> = []
   for row in 0..squares.height() {
-    invariant found == firsts.size
-      and are_apart(squares, firsts)
-      and is_without(left, squares, firsts)
     invariant is_erased_before(left, row, 0)
 
     for column in 0..squares.width {
@@ -72,6 +69,7 @@ pub fn count(squares: Grid<Square>) -> Size {
       at = Position { row, column }
       if left.get(at) != :letter { continue }
 
+      // An area is erased whole or not at all.
       proof leaves_whole_area(left, squares, firsts, at)
       erase_area(edit left, at, proof_only(squares))
       found += 1

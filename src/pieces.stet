@@ -31,7 +31,6 @@ pub fn Pieces.place(edit self, square: Square, stop: Stop) -> Bool {
   // If the newest letter of a piece is covered, its others already have been.
   finished = Int(square is not :letter and @open[stop.column] == stop.column)
   if square is :letter { @add_letter(stop.column) } else { @open[stop.column] = none }
-  prove every at, piece in @open { piece == (old self).piece_after(square, stop.column, at) }
   if finished + Int(@open.any(piece => piece is not none)) > @spare { return false }
 
   // A stop finishes one area at most. Forgetting any more than that leaves one frontier at the end.

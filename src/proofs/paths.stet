@@ -165,7 +165,6 @@ proof fn sweeps_to_next_row(course: Course, layout: Layout, row: Int) {
   claim course.is_right_at(layout, row + 1, 0)
 
   step = route.step_at(course.puzzle, row + 1, 0)
-  prove step == route.step_at(course.puzzle, row, last_column(course.puzzle) + 1)
   if course.sweep(course.path_of(layout)[..step]) is some(swept) {
     frontier.starts_next_row(swept.frontier, View { layout, puzzle: course.puzzle }, row)
     adds_row(swept, layout, heading(course.puzzle), row)

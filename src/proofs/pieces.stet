@@ -67,25 +67,6 @@ pub proof fn starts(blank: Pieces, trace: Trace, max_areas: Int) {
   claim blank.stands_for(trace, max_areas, 0, 0)
 }
 
-proof fn renames_piece(
-  before: Pieces,
-  trace: Trace,
-  square: Square,
-  step: Int,
-  column: Size,
-  at: Int,
-) {
-  require before.width() == trace.width(),
-    column < trace.width(),
-    0 <= at < trace.width(),
-    step >= 0
-  require is_right_piece(before.piece(at), trace, step, column, at)
-  require is_right_piece(before.piece(column), trace, step, column, column)
-  require is_right_piece(before.piece(column - 1), trace, step, column, column - 1)
-  require (square == :letter) == trace.is_letter(step)
-  claim is_right_piece(before.piece_after(square, column, at), trace, step + 1, column + 1, at)
-}
-
 // The pieces still stand for the layout after one more square, or are right to refuse it.
 pub proof fn places(before: Pieces, trace: Trace, max_areas: Int, square: Square, step: Int) {
   require trace.is_valid(),
@@ -109,15 +90,11 @@ pub proof fn places(before: Pieces, trace: Trace, max_areas: Int, square: Square
   unfold before.stands_for(trace, max_areas, step, column)
   prove every at in 0..trace.width() {
     is_right_piece(before.piece_after(square, column, at), trace, step + 1, column + 1, at)
-  } by {
-    renames_piece(before, trace, square, step, column, at)
   }
 
-  prove is_right_piece(before.piece(column), trace, step, column, column)
   prove before.finished_by(square, column) == Int(trace.ends_area(above))
   prove trace.ends_before(above + 1)
     == trace.ends_before(above) + before.finished_by(square, column)
-  prove trace.ends_before(above + 1) <= areas.total(trace.squares)
 
   // An open piece is part of an area that has yet to end.
   prove every at in 0..trace.width() {
@@ -128,7 +105,6 @@ pub proof fn places(before: Pieces, trace: Trace, max_areas: Int, square: Square
     letter = latest(trace, step + 1, column + 1, at)
     trace.has_row_after(letter)
     trace.ends_later(letter)
-    prove trace.ends_before(above + 1) <= trace.ends_before(letter)
   }
 }
 

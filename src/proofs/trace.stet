@@ -78,7 +78,6 @@ pub proof fn Trace.has_stop(self, step: Int) {
     == (@squares.along(heading(@puzzle), stop.row(@puzzle), stop.column) == :letter)
   claim if stop.column == 0 { not @is_letter(step - 1) }
 
-  unfold @is_valid()
   if stop.column == 0 and step > 0 {
     route.visits(@stops, @puzzle, stop.row(@puzzle) - 1, last_column(@puzzle))
   }
@@ -89,7 +88,6 @@ pub proof fn Trace.has_row_after(self, step: Int) {
   require @is_valid(), @is_letter(step)
   claim step + @width() < @stops.size
 
-  unfold @is_valid()
   prove @stops[step].row(@puzzle) < last_row(@puzzle)
 }
 
@@ -114,13 +112,8 @@ proof fn Trace.touches(self, earlier: Int, later: Int) {
   claim are_adjacent(@position(earlier), @position(later))
     == (earlier == later - 1 or earlier == later - @width())
 
-  unfold @is_valid()
   (a, b) = (@stops[earlier], @stops[later])
-  rows = b.row(@puzzle) - a.row(@puzzle)
   prove a.column < last_column(@puzzle) and b.column < last_column(@puzzle)
-  prove later - earlier == rows * @width() + b.column - a.column
-  prove if rows < 0 { rows * @width() <= -@width() }
-  prove if rows > 1 { rows * @width() >= 2 * @width() }
 }
 
 spec fn Trace.step_of(self, at: Position) -> Int {
@@ -172,6 +165,8 @@ proof fn Trace.joins_newest(self, end: Int, step: Int) {
       areas.joins_adjacent(@squares, @position(last), @position(next))
       areas.joins_back(@squares, @position(before), @position(next))
       areas.joins_through(@squares, @position(last), @position(next), @position(before))
+
+      // The new letter reaches the old newest by way of its neighbor, and so reaches this one.
       areas.joins_through(@squares, @position(last), @position(before), @position(step))
     }
   }
@@ -205,6 +200,8 @@ proof fn Trace.area_shares_newest(self, a: Position, b: Position) {
     @visits(at)
     @visits(next)
     (earlier, later) = (min(@step_of(at), @step_of(next)), max(@step_of(at), @step_of(next)))
+
+    // Adjacent letters are one step or one row apart, so the later one joined the other.
     @touches(earlier, later)
     @neighbors_share_newest(@stops.size, earlier, later)
   }
@@ -238,7 +235,6 @@ proof fn Trace.ends_apart(self, end: Int) {
   if end > 0 { @ends_apart(step) }
   if @ends_area(step) {
     @visits_once(step)
-    @has_row_after(step)
     @stays_ended(@stops.size, step)
     prove every at in @last_letters(step) { not are_joined(@squares, at, @position(step)) } by {
       if are_joined(@squares, at, @position(step)) { @area_shares_newest(at, @position(step)) }
