@@ -62,7 +62,9 @@ And its report is:
     > clue across  v clue down  + both clues
 
 The samples are the layouts with the fewest clue squares, and among those, the ones with the fewest
-*singles*: letters that are in only one word. To see others, change the `clues` line.
+*singles*: letters that are in only one word. To see others, change the `clues` line. If a
+sample's letters fall into two or more areas, its heading ends in their number, as in
+`, 2 separate areas`.
 
 ## Writing a puzzle
 A puzzle is a UTF-8 file, or standard input. It has a line for each row of the grid, where `.` is
@@ -75,6 +77,7 @@ optional, and may come in any order. `//` begins a comment.
 | `length 3..7` | The lengths that a word may have. A range can also be `3..`, `..7` or `5` |
 | `clues ..20` | The number of clue squares, as a range |
 | `max-singles 8` | The most letters that may be in only one word |
+| `max-areas 1` | The most areas that the letters may fall into, 1 or more. The default is no limit |
 | `empty-clues anywhere` | Any clue square may go without a word. The default is `corners` |
 
 A layout is legal if it keeps to all of that, and to these rules:
@@ -83,6 +86,15 @@ A layout is legal if it keeps to all of that, and to these rules:
 - Every letter is in a word.
 - Every clue square introduces a word, unless it's in a *corner*, with the edge or the picture both
   above it and to its left. If a picture near an edge leaves no layout, try `empty-clues anywhere`.
+
+Two letters are in the same *area* if steps up, down, left or right lead from one to the other, over
+letters alone. Touching at a corner isn't enough, and both clue squares and the picture part areas.
+With `max-areas 1`, the puzzle above has 749 layouts and 31 forced squares. If `max-areas` leaves no
+layout, the report gives the fewest areas of any layout that keeps the other limits:
+
+    The letters fall into at least 3 separate areas, and max-areas is 1.
+
+If there's no layout without the line either, the report is what it would be without it.
 
 The exit code is 0 if there's a layout, 1 if there's none, 2 for a mistake in the puzzle or the
 options, 3 if the output was lost, and 4 if the sweep and its samples need more memory than
@@ -103,6 +115,20 @@ The last one needs a higher `--memory`. Length costs less, but a grid of 5 × 10
 A loose `max-singles` costs more than none: three times the time at 11 × 15, and a minute in place of
 a second at 5 × 200.
 
+With `max-areas`, the sweep also carries which of the row's letters are joined, and how many areas
+are behind it. A limit of 1 costs about as much as none, and 2 costs two to five times as much.
+These were measured together, on a slower machine:
+
+| Grid and limits as above | No limit | `max-areas 1` | `max-areas 2` |
+|-|-|-|-|
+| 9 × 13 | 0.3 s, 40 MB | 0.3 s, 45 MB | 0.7 s, 70 MB |
+| 10 × 14 | 6 s, 0.5 GB | 9 s, 0.6 GB (no layout) | 14 s, 1 GB |
+| 11 × 15 | 9 s, 0.9 GB | 12 s, 0.8 GB | 44 s, 2.2 GB |
+
+A loose limit is costly on a long grid: `max-areas 50` takes 30 s and 1.5 GB at 5 × 200. If the limit
+leaves no layout, the puzzle is swept again without it, and then with as many higher limits as it
+takes to find the fewest areas. Those sweeps run one at a time, and `--memory` covers them all.
+
 ## What's proved, checked and tested
 The proofs begin with the puzzle once it has been read. They end with the report's numbers and the
 symbol for each square, and are about the runs that finish. *Legal* is as described above, which
@@ -120,11 +146,18 @@ assumption, that `Frontier.after` returns for each node of the diagram. The swee
 - An answer that has been read is only refused if it crosses an earlier one at a different letter,
   or if no legal layout with the earlier ones has a word in just its squares.
 - A sample's other symbols, its arrows, and its numbers of clue squares and singles are its layout's.
+- All of that holds with `max-areas`, which is part of being legal. So no counted layout has more
+  areas than allowed, and with `max-areas 1` any of its letters can be reached from any other.
+- A sample's warning has its true number of areas, and is empty exactly if that's below two. Putting
+  the warning in the heading is only tested.
+- If a puzzle only has layouts without its `max-areas`, the report is the one that says so, and its
+  number is the fewest areas that any of those layouts has.
 
 **Checked on every run,** or else the program panics.
 - Each sample has to pass a check before it's shown. That check is proved to pass exactly the legal
   layouts. So it covers each word's clue square and length, letters in no word, empty clue squares,
-  the picture, the `?` and `_` marks, the fixed answers, and the limits on clue squares and singles.
+  the picture, the `?` and `_` marks, the fixed answers, and the limits on clue squares, singles and
+  areas.
 - There are as many samples as were asked for, or as there are legal layouts if that's fewer.
 - The sweep ends at one frontier at most, which the proof of the counts relies on.
 
@@ -132,6 +165,7 @@ assumption, that `Frontier.after` returns for each node of the diagram. The swee
 - Reading the puzzle.
 - Setting the numbers and symbols out as text, the line that counts the forced squares, the hint on
   where to look when there's no layout, and the exit codes.
+- That `max-areas` doesn't change the report of a puzzle that has no layout either way.
 - That the samples differ and come best first.
 - That a run doesn't panic, and gives up at the memory limit.
 
@@ -139,16 +173,18 @@ The tests compare reports with two references, which share no code with the prog
 - src/model.tests lists every layout of drawn puzzles of up to 56 squares. Many have fixed answers,
   or a picture in the middle.
 - test/recount.stet counts larger puzzles in another way. test/large.sh holds the program to its
-  totals, subtotals and forced squares for six puzzles of up to 198 squares. Those are saved in
+  totals, subtotals and forced squares for ten puzzles of up to 198 squares. Those are saved in
   test/large/, and `slow/recount.sh` works them out again, or with `--write` saves them.
 
 ## The code
 In src/, `puzzle_file` reads a `puzzle`. `route` orders its squares, and `frontier` applies the rules
 to one square at a time. `diagram` joins the frontiers into a graph whose paths are the layouts, and
 `outlook` finds which paths can finish within the limits. `census` counts those, `samples` picks some
-for `layout` to check, and `report` writes it all out.
+for `layout` to check, and `report` writes it all out. `areas` counts a finished layout's areas, and
+`pieces` follows them for the frontier. `study` runs the sweeps that a report needs.
 
 The longer proofs are in src/proofs/. They show in turn that a frontier accepts just the legal
 layouts (`frontier`, `paths`), that those match its paths one to one (`listing`), that the `diagram`
 and the `outlook` keep just those paths, and that the census counts each once (`tally`, `advance`,
-`census`).
+`census`). For `max-areas`, they show that any one letter from each area counts them (`areas`), that
+each area ends at one letter of the route (`trace`), and that the frontier finds those (`pieces`).
