@@ -14,10 +14,18 @@ part proofs/frontier
 // A row or a column, as far as it has been swept. `owes_word` means that a square has no word
 // unless this run becomes one. In a row that's the run's clue square, and the debt can still pass
 // to its column. In a column it's the clue square or the first letter, and the debt has to be paid.
-type Line { run: Run = Run {}, owes_word: Bool = false }
+type Line { length: Size = 0, has_clue: Bool = false, owes_word: Bool = false }
 
-// It only has `pieces` if areas are limited, since they make for many more frontiers.
-pub type Frontier { row: Line = Line {}, columns: List<Line>, pub readonly pieces: Pieces? }
+// A line that held a whole Run would be half as large again, and the sweep copies millions.
+fn Line.run(self) -> Run { Run { has_clue: @has_clue, length: @length } }
+
+fn Line.of(run: Run, owes_word: Bool = false) -> Line {
+  Line { length: run.length, has_clue: run.has_clue, owes_word }
+}
+
+// It only has `pieces` if areas are limited, since they make for many more frontiers. The box keeps
+// them from slowing down the puzzles that have none.
+pub type Frontier { row: Line = Line {}, columns: List<Line>, pub readonly pieces: Box<Pieces>? }
 
 // Returns the frontier before the first of these stops.
 pub fn Frontier.new(stops: [Stop], limits: Limits) -> Frontier {
@@ -26,7 +34,7 @@ pub fn Frontier.new(stops: [Stop], limits: Limits) -> Frontier {
   width = stops[stops.size - 1].column + 1
   Frontier {
     columns: List.filled(width, Line {}),
-    pieces: limits.max_areas.map(most => Pieces(width, most)),
+    pieces: limits.max_areas.map(most => Box.of(Pieces(width, most))),
   }
 }
 
@@ -50,31 +58,31 @@ fn Frontier.place(edit self, square: Square, stop: Stop, limits: Limits) -> u8? 
     return 0
   }
 
-  if column.owes_word or not column.run.may_end(lengths) or not @row.run.may_end(lengths) {
+  if column.owes_word or not column.run().may_end(lengths) or not @row.run().may_end(lengths) {
     return none
   }
 
   if not @pass_debts_down(stop.column) { return none }
 
   // Every letter is in some word, so a single is a letter that's alone in one direction.
-  singles = u8(@row.run.length == 1) + u8(column.run.length == 1)
+  singles = u8(@row.run().length == 1) + u8(column.run().length == 1)
   run = Run { has_clue: square is :clue }
-  @row = Line { run, owes_word: run.has_clue and not stop.may_be_empty }
-  @columns[stop.column] = Line { run }
+  @row = Line.of(run, owes_word: run.has_clue and not stop.may_be_empty)
+  @columns[stop.column] = Line.of(run)
   singles
 }
 
 fn Line.with_letter(self, lengths: Bounds, room: Size) -> Line? {
-  run = try @run.with_letter(lengths, room)
-  Line { run, owes_word: @owes_word and not run.is_word() }
+  run = try @run().with_letter(lengths, room)
+  Line.of(run, owes_word: @owes_word and not run.is_word())
 }
 
 // The row's run ends before column `end`. If it isn't a word, its clue square and its letter are
 // left to the words down. Returns false if the letter can't have one.
 fn Frontier.pass_debts_down(edit self, end: Size) -> Bool {
-  if @row.owes_word { @columns[end - @row.run.length - 1].owes_word = true }
-  if @row.run.length != 1 or @columns[end - 1].run.is_word() { return true }
+  if @row.owes_word { @columns[end - @row.run().length - 1].owes_word = true }
+  if @row.run().length != 1 or @columns[end - 1].run().is_word() { return true }
 
   @columns[end - 1].owes_word = true
-  @columns[end - 1].run.has_clue
+  @columns[end - 1].run().has_clue
 }

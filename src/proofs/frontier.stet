@@ -76,7 +76,8 @@ spec fn View.has_paid_before(self, end_row: Int, end_column: Int) -> Bool {
 
 spec fn Frontier.has_column(self, view: View, at: Int, row: Int, column: Int) -> Bool {
   @columns.get(at) is some(line)
-    and line.run.stands_for(view.column(at), row + Int(at < column), view.puzzle.limits.word_length)
+    and line.run()
+      .stands_for(view.column(at), row + Int(at < column), view.puzzle.limits.word_length)
     and line.owes_word
       == if at < column { view.owes(row, at, column) } else { view.is_owed(row, at) }
 }
@@ -88,7 +89,7 @@ pub spec fn Frontier.stands_for(self, view: View, row: Int, column: Int) -> Bool
   @columns.size == last_column(view.puzzle) + 1
     and (if @pieces is some(tracked) { tracked.width() == @columns.size })
     and (every at in 0..@columns.size { @has_column(view, at, row, column) })
-    and @row.run.stands_for(view.row(row), column, lengths)
+    and @row.run().stands_for(view.row(row), column, lengths)
     and @row.owes_word == view.needs_word(row, column - 1 - Int(view.is_letter(row, column - 1)))
     and view.layout.has_legal_lines(heading(view.puzzle), row, lengths)
     and view.has_paid_before(row, column)
@@ -159,8 +160,8 @@ pub proof fn places_letter(before: Frontier, view: View, stop: Stop, row: Int) {
 
   (column, lengths) = (stop.column, view.puzzle.limits.word_length)
   lines_cross(view, row, column)
-  runs.reads_letter(before.row.run, view.row(row), column, lengths, stop.room_across)
-  runs.reads_letter(before.columns[column].run, view.column(column), row, lengths, stop.room_down)
+  runs.reads_letter(before.row.run(), view.row(row), column, lengths, stop.room_across)
+  runs.reads_letter(before.columns[column].run(), view.column(column), row, lengths, stop.room_down)
   if view.is_legal() { legal_square(view, row, column) }
 }
 
@@ -183,8 +184,8 @@ pub proof fn places_other(before: Frontier, view: View, stop: Stop, row: Int) {
 
   (column, lengths) = (stop.column, view.puzzle.limits.word_length)
   lines_cross(view, row, column)
-  runs.reads_end(before.row.run, view.row(row), column, lengths)
-  runs.reads_end(before.columns[column].run, view.column(column), row, lengths)
+  runs.reads_end(before.row.run(), view.row(row), column, lengths)
+  runs.reads_end(before.columns[column].run(), view.column(column), row, lengths)
   if view.is_legal() {
     legal_square(view, row, column)
     legal_square(view, row + 1, column - 1)
