@@ -117,15 +117,15 @@ a second at 5 × 200.
 
 With `max-areas`, the sweep also carries which of the row's letters are joined, and how many areas
 are behind it. A limit of 1 costs about as much as none, and 2 costs two to five times as much.
-These were measured together, on a slower machine:
+These were measured together, and times vary by half from run to run:
 
 | Grid and limits as above | No limit | `max-areas 1` | `max-areas 2` |
 |-|-|-|-|
-| 9 × 13 | 0.3 s, 40 MB | 0.3 s, 45 MB | 0.7 s, 70 MB |
-| 10 × 14 | 6 s, 0.5 GB | 9 s, 0.6 GB (no layout) | 14 s, 1 GB |
-| 11 × 15 | 9 s, 0.9 GB | 12 s, 0.8 GB | 44 s, 2.2 GB |
+| 9 × 13 | 0.2 s, 40 MB | 0.3 s, 45 MB | 0.9 s, 70 MB |
+| 10 × 14 | 3 s, 0.5 GB | 8 s, 0.6 GB (no layout) | 14 s, 1 GB |
+| 11 × 15 | 9 s, 0.9 GB | 10 s, 0.8 GB | 37 s, 2.2 GB |
 
-A loose limit is costly on a long grid: `max-areas 50` takes 30 s and 1.5 GB at 5 × 200. If the limit
+A loose limit is costly on a long grid: `max-areas 50` takes 25 s and 1.5 GB at 5 × 200. If the limit
 leaves no layout, the puzzle is swept again without it, and then with as many higher limits as it
 takes to find the fewest areas. Those sweeps run one at a time, and `--memory` covers them all.
 
