@@ -1,7 +1,10 @@
 # Notes
 
 ## Open questions
-There are none.
+- What should `--square` say when a share rounds to 100%, but some layouts differ? The ticket ends
+  the line with "so it's forced" at 100%, which would break rule 5 from 99.5% up. For now the share
+  is rounded as asked, and the ending is left out: `Row 2, column 3 is a letter in 100% of them.`
+  The drawing has a dot there. Would "over 99%" be clearer?
 
 ## Rules that must always hold
 1. Every word in an offered layout has a clue square directly before it, and an allowed length.
@@ -11,12 +14,21 @@ There are none.
 4. No offered layout breaks my limits on clue squares, on where those may be empty, or on letters
    that are in only one word.
 5. A square is marked forced only if all counted layouts agree, and every such square is marked.
+   That goes for the line from `--square` as well as for the drawing.
 6. Every legal layout is counted exactly once, under its number of clue squares, and nothing else is.
 7. No layout that's counted or offered has more areas than I allowed. Rules 5 and 6 are about the
    layouts that keep this limit together with the others.
 8. A sample whose letters are in separate areas always says so, with the right number.
+9. A square's share comes from exact counts of the layouts that keep all my limits, however many
+   there are.
+10. Asking about a square changes nothing else in the report.
 
 ## Other rules
+- `--square` names what the square is in most layouts, or the clue square in a tie. That goes by the
+  exact counts, so a letter can lead with a share that rounds to 50%. A half percent rounds up.
+- Asking about a square that isn't open is a mistake, whether or not there's a layout. Otherwise,
+  with no layout, the report is what it would be without `--square`.
+- `--square` takes digits and one comma, with no signs or spaces.
 - Separate areas are allowed unless `max-areas` limits them.
 - If `max-areas` leaves no layout, the report gives the fewest areas of any layout that keeps all the
   other limits. If there's no such layout, the report is what it would be without the line.
