@@ -146,6 +146,24 @@ fn touches(area: [Cell], cell: Cell) -> Bool {
   area.any(((y, x)) => (y - cell.0).abs() + (x - cell.1).abs() == 1)
 }
 
+// Returns the cells that are neither marked nor fixed by an answer.
+pub fn Case.open_cells(self) -> List<Cell> {
+  fixed = @answers.flat_map(answer => answer.cells() + answer.ends())
+  cells_with(@marks, '.').filter(cell => not fixed.has(cell))
+}
+
+// Returns the cell's symbol in most of the layouts, its share in percent, and whether all have it.
+pub fn lean(layouts: [Found], cell: Cell) -> (u8, Int, Bool) {
+  clues = layouts.count(found => symbol_at(found.rows, cell) == '?')
+  letters = layouts.count(found => symbol_at(found.rows, cell) == '_')
+  most = max(clues, letters)
+
+  // Of two percentages that are equally near, this ends with the higher.
+  error = List.filled_by(101, percent => (percent * layouts.size - 100 * most).abs())
+  percent = error.find_last_where(size => size == error.min()) else panic("there's a least error")
+  (if letters > clues { '_' } else { '?' }, percent, most == layouts.size)
+}
+
 // Whether these cells have a fault, however the grid is filled. A bad word's fault is in its first
 // letter.
 pub fn Case.always_fails_in(self, is_included: fn(Cell) -> Bool) -> Bool {

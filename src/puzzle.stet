@@ -99,6 +99,14 @@ pub fn Puzzle.with_max_areas(self, max_areas: Size?) -> Puzzle {
   Puzzle { ..self, limits: Limits { ..@limits, max_areas } }
 }
 
+pub fn Puzzle.with_clue_at(self, at: Position) -> Puzzle {
+  require @mark(at) == :open
+
+  var marks = @marks
+  marks.set(at, :clue)
+  Puzzle { ..self, marks }
+}
+
 // The grid's edge stops a word just as the picture does, so all that's outside counts as picture.
 pub fn Puzzle.mark(self, at: Position) -> Mark { @marks.get(at) else :picture }
 
