@@ -16,7 +16,7 @@ pub fn Lean.of(puzzle: Puzzle, at: Position, total: Nat) -> Lean {
   Lean.from_counts(at, with_clue, total)
 }
 
-fn Lean.from_counts(at: Position, with_clue: Nat, total: Nat) -> Lean {
+fn Lean.from_counts(at: Position, take with_clue: Nat, total: Nat) -> Lean {
   with_letter = total.checked_sub(with_clue) else panic("marking a square added layouts")
   (square, most, others) = if with_clue.compare(with_letter) >= 0 {
     (Square.clue, with_clue, with_letter)

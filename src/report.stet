@@ -5,6 +5,7 @@ import ./census { Census }
 import ./diagram { Diagram }
 import ./grid { Direction, Position }
 import ./layout { Layout }
+import ./lean { Lean }
 import ./puzzle { Mark, Puzzle }
 import ./route
 
@@ -30,6 +31,19 @@ const legend = """
   > clue across  v clue down  + both clues
 
   """
+
+// Returns the report with a line on this square directly under the total, which is its first line.
+pub fn with_lean(take report: Text, lean: Lean) -> Text {
+  total_end = report.find('\n') else panic("a report begins with its total")
+  report.insert(total_end + 1, lean_line(lean))
+  report
+}
+
+fn lean_line(lean: Lean) -> Text {
+  kind = if lean.square is :clue { "a clue square" } else { "a letter" }
+  ending = if lean.is_forced { ", so it's forced" } else { "" }
+  "Row {lean.at.row + 1}, column {lean.at.column + 1} is {kind} in {lean.percent}% of them{ending}.\n"
+}
 
 fn no_layouts(cause: Str) -> Text { "Legal layouts: 0\n{cause}\n" }
 

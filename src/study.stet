@@ -1,13 +1,22 @@
-// Runs the sweeps that a puzzle's report needs. That's one, unless max-areas leaves no layout.
+// Runs the sweeps that a puzzle's report needs. That's one, unless max-areas leaves no layout or
+// the constructor asks about a square.
+import big { Nat }
 import ./areas
 import ./census { Census }
 import ./diagram { Diagram }
+import ./grid { Position }
 import ./layout { Layout }
+import ./lean { Lean }
 import ./puzzle { Puzzle }
 import ./report
 import ./samples
 
-pub data Findings { report: Text, has_layout: Bool, first_sample: Layout? = none }
+pub data Findings {
+  report: Text,
+  has_layout: Bool,
+  total: Nat = Nat.zero(),
+  first_sample: Layout? = none,
+}
 
 // Whether some layout has at most this many areas, and keeps all of the puzzle's other limits.
 spec fn is_enough(puzzle: Puzzle, count: Int) -> Bool {
@@ -20,7 +29,8 @@ spec fn is_fewest(puzzle: Puzzle, count: Int) -> Bool {
   is_enough(puzzle, count) and not is_enough(puzzle, count - 1)
 }
 
-pub fn findings(puzzle: Puzzle, sample_count: Size) -> Findings {
+// `asked` is an open square, and the report says which way it leans.
+pub fn findings(puzzle: Puzzle, sample_count: Size, asked: Position? = none) -> Findings {
   // A puzzle that can be laid out is never called impossible, or the other way around.
   claim result.has_layout == any layout: Layout { layout.keeps_promises(puzzle) }
 
@@ -31,8 +41,16 @@ pub fn findings(puzzle: Puzzle, sample_count: Size) -> Findings {
     }
   }
 
-  found = sweep(puzzle, sample_count)
-  if found.has_layout { return found }
+  var found = sweep(puzzle, sample_count)
+  if found.has_layout {
+    // The first sweep's diagram is gone by now, so the two never need their memory at once.
+    if asked is some(at) {
+      found.report = report.with_lean(take found.report, Lean.of(puzzle, at, found.total))
+    }
+
+    return found
+  }
+
   allowed = puzzle.limits.max_areas else return found
 
   unlimited = sweep(puzzle.with_max_areas(none), 1)
@@ -55,6 +73,7 @@ fn sweep(puzzle: Puzzle, sample_count: Size) -> Findings {
   Findings {
     report: report.text(puzzle, diagram, census, offered),
     has_layout: not census.by_clues.is_empty(),
+    total: census.total(),
     first_sample: offered.first(),
   }
 }

@@ -35,3 +35,22 @@ test "the best sample needn't have the fewest areas" {
   expect findings(puzzle_of(written), 1).report.contains(", 3 separate areas\n")
   expect findings(puzzle_of("max-areas 1|{written}"), 1) == refusal(2, 1)
 }
+
+test "asking about a square adds a line under the total, and changes nothing else" (seed: Int) {
+  case = model.random_case_with_areas(seed)
+  given = puzzle_of(case.file())
+  layouts = case.layouts()
+  plain = findings(given, 3)
+  for (row, column) in case.open_cells() {
+    var lines = plain.report.lines().map(line => "{line}\n")
+    if not layouts.is_empty() {
+      (symbol, percent, is_forced) = model.lean(layouts, (row, column))
+      kind = if symbol == '?' { "clue square" } else { "letter" }
+      ending = if is_forced { "them, so it's forced" } else { "them" }
+      lines.insert(1, "Row {row + 1}, column {column + 1} is a {kind} in {percent}% of {ending}.\n")
+    }
+
+    expect findings(given, 3, Position { row, column })
+      == Findings { ..plain, report: lines.join("") }
+  }
+}
