@@ -6,6 +6,8 @@ import io
 import runtime
 import system
 import tasks
+import ./bounds
+import ./grid { Position }
 import ./puzzle { Puzzle }
 import ./puzzle_file { Mistake }
 import ./study
@@ -25,14 +27,34 @@ import ./study
 // Options:
 data Options {
   file: cli.FileOrDash?,
-  samples: Size = 3,         // how many sample layouts to show
+  samples: Size = 3,  // how many sample layouts to show
+  square: Place?,  // say which way this open square leans, and in what share of the layouts
   memory: Megabytes = 4000,  // give up if the sweep and its samples need more megabytes than this
 }
 
 type Megabytes = Int where 1 <= it <= Int.max_value() / megabyte
 
+// A row and a column as the drawings number them, from 1. They may be outside the grid.
+data Place { row: Size, column: Size }
+
+Place is Shown {
+  fn text(self) -> Text { "{@row},{@column}" }
+}
+
+Place is FromText {
+  misfit = "must be a row and a column of the grid, such as 7,1"
+
+  fn read(text: Str) -> Place? {
+    (row, column) = text.cut(',')
+    Place { row: try bounds.parse_count(row), column: try bounds.parse_count(try column) }
+  }
+}
+
 Options is cli.Cli {
-  file as "FILE", samples as "-n --samples N", memory as "--memory MB"
+  file as "FILE",
+  samples as "-n --samples N",
+  square as "--square ROW,COLUMN",
+  memory as "--memory MB"
 }
 
 const megabyte = 1 << 20
@@ -48,6 +70,21 @@ fn read_puzzle(options: Options) -> Puzzle {
   }
 
   puzzle_file.parse(input.utf8() else fail Mistake { message: "the puzzle isn't UTF-8 text" })
+}
+
+// Returns the position that --square names, which has to be an open square.
+fn asked_square(options: Options, puzzle: Puzzle) -> Position? {
+  place = try options.square
+  at = Position { row: place.row - 1, column: place.column - 1 }
+  problem = match puzzle.marks.get(at) {
+    some(:open) => return at
+    some(:picture) => "is in the picture"
+    some(:clue) => "is already fixed as a clue square"
+    some(:letter) => "is already fixed as a letter"
+    none => "is outside the grid"
+  }
+
+  fail Mistake { message: "--square takes an open square, and {place} {problem}" }
 }
 
 fn out_of_memory(allowed: Megabytes) -> Text {
@@ -73,11 +110,15 @@ fn main() -> u8 {
     return complain(exit_bad_input, "{place}{mistake.message}")
   }
 
+  asked = asked_square(options, puzzle) catch mistake {
+    return complain(exit_bad_input, mistake.message)
+  }
+
   // A wide grid can need more memory than any machine has, and its size alone doesn't tell.
   limits = tasks.Limits { memory: options.memory * megabyte }
   findings = tasks.isolated(
     limits: limits,
-    () => study.findings(puzzle, options.samples),
+    () => study.findings(puzzle, options.samples, asked),
   ) catch tasks.StopReport(stop) {
     if stop.reason is not :memory { panic("the sweep was stopped: {stop}") }
     return complain(exit_too_large, out_of_memory(options.memory))

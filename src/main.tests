@@ -52,6 +52,7 @@ test "the help describes the puzzle's format" with scenarios {
   with_tool(() => {
     expect run_command("--help").stdout.contains("across 5 2 SOL")
     expect run_command("--help").stdout.contains("max-areas 1")
+    expect run_command("--help").stdout.contains("--square ROW,COLUMN")
   })
 }
 
@@ -192,5 +193,206 @@ test "max-areas isn't blamed if there's no layout without it" with scenarios {
       + "The words can be laid out, but not within the limits on clue squares and singles.\n"
     expect run_command("-n 1", input: "clues 11..\nmax-areas 1\n...#...\n...#...\n...#...\n")
       == CommandResult { exit_code: 1, stdout }
+  })
+}
+
+const midsummer = "length 2..6\nclues 0..19\nmax-singles 4\nacross 6 2 SOMMAR\n"
+  + "###....\n".repeat(3)
+  + ".......\n".repeat(6)
+
+test "--square says which way a square leans" with scenarios {
+  expected = """
+    Legal layouts: 2,128
+    Row 7, column 1 is a clue square in 79% of them.
+
+    Forced squares: 24 of 47 open
+       1  2  3  4  5  6  7
+    1  #  #  # [?][?][?][?]
+    2  #  #  # [?][_][_][_]
+    3  #  #  # [?][_][_][_]
+    4 [?][?][?] .  .  .  .
+    5 [?][_][_] .  .  .  .
+    6  ?  S  O  M  M  A  R
+    7  .  .  .  .  .  .  .
+    8  .  . [_] .  . [_][_]
+    9  .  . [_] .  . [_][_]
+
+    Clue squares  Layouts
+              17      110
+              18      619
+              19    1,399
+
+    # picture  _ letter  ? clue square  [ ] forced  . undecided
+    > clue across  v clue down  + both clues
+
+    """
+
+  expect_report("--square 7,1 -n 0", midsummer, expected)
+}
+
+test "--square says so if the square is forced" with scenarios {
+  expected = """
+    Legal layouts: 7
+    Row 3, column 3 is a letter in 100% of them, so it's forced.
+
+    Forced squares: 8 of 18 open
+       1  2  3  4  5
+    1  #  # [?] .  .
+    2 [?] .  .  .  .
+    3  .  . [_][_][_]
+    4  .  . [_][_][_]
+
+    Clue squares  Layouts
+               6        2
+               7        3
+               8        2
+
+    Sample 1: 6 clue squares, 3 letters in only one word, 2 separate areas
+       1  2  3  4  5
+    1  #  #  v  v  v
+    2  +  _  _  _  _
+    3  _  >  _  _  _
+    4  _  >  _  _  _
+
+    # picture  _ letter  ? clue square  [ ] forced  . undecided
+    > clue across  v clue down  + both clues
+
+    """
+
+  expect_report("--square 3,3 -n 1", small_grid, expected)
+}
+
+test "--square keeps to max-areas, and names the clue square in a tie" with scenarios {
+  expected = """
+    Legal layouts: 2
+    Row 2, column 3 is a clue square in 50% of them.
+
+    Forced squares: 17 of 18 open
+       1  2  3  4  5
+    1  #  # [?][?][?]
+    2 [?][?] . [_][_]
+    3 [?][_][_][_][_]
+    4 [?][_][_][_][_]
+
+    Clue squares  Layouts
+               7        1
+               8        1
+
+    Sample 1: 7 clue squares, 0 letters in only one word
+       1  2  3  4  5
+    1  #  #  v  v  v
+    2  ?  +  _  _  _
+    3  >  _  _  _  _
+    4  >  _  _  _  _
+
+    Sample 2: 8 clue squares, 0 letters in only one word
+       1  2  3  4  5
+    1  #  #  ?  v  v
+    2  ?  v  +  _  _
+    3  >  _  _  _  _
+    4  >  _  _  _  _
+
+    # picture  _ letter  ? clue square  [ ] forced  . undecided
+    > clue across  v clue down  + both clues
+
+    """
+
+  expect_report("--square 2,3 -n 2", "max-areas 1\n{small_grid}", expected)
+}
+
+test "--square rounds a half percent up" with scenarios {
+  expected = """
+    Legal layouts: 8
+    Row 2, column 3 is a letter in 63% of them.
+
+    Forced squares: 11 of 22 open
+       1  2  3  4  5  6
+    1  #  # [?][?] .  .
+    2 [?][?] .  .  .  .
+    3  .  . [_][_][_][_]
+    4  .  . [_] . [_][_]
+
+    Clue squares  Layouts
+               8        3
+               9        3
+              10        2
+
+    # picture  _ letter  ? clue square  [ ] forced  . undecided
+    > clue across  v clue down  + both clues
+
+    """
+
+  expect_report("--square 2,3 -n 0", "max-singles 2\n##....\n......\n......\n......\n", expected)
+}
+
+test "--square doesn't call a square forced just because its share rounds to 100%" with scenarios {
+  with_tool(() => {
+    input = "max-singles 4\n##.....\n" + ".......\n".repeat(8)
+    lines = run_command("--square 3,4 -n 0", input: input).stdout.lines().map(line => "{line}")
+    expect lines[..2] == ["Legal layouts: 486,336", "Row 3, column 4 is a letter in 100% of them."]
+    expect lines[7].words().get(4) == "."
+  })
+}
+
+test "with no layout, --square adds no line" with scenarios {
+  with_tool(() => {
+    stdout = "Legal layouts: 0\n"
+      + "The letters fall into at least 3 separate areas, and max-areas is 1.\n"
+    expect run_command(
+      "--square 3,4",
+      input: "max-areas 1\ndown 3 1 ÖL\nacross 1 4 ÅR\n{small_grid}",
+    ) == CommandResult { exit_code: 1, stdout }
+    expect run_command("--square 1,1", input: "..") == run_command("", input: "..")
+  })
+}
+
+fn not_open(problem: Str) -> CommandResult {
+  refusal("--square takes an open square, and {problem}")
+}
+
+test "--square only takes an open square, whether or not there's a layout" with scenarios {
+  with_tool(() => {
+    expect run_command("--square 6,1", input: midsummer)
+      == not_open("6,1 is already fixed as a clue square")
+    expect run_command("--square 5,4", input: small_grid) == not_open("5,4 is outside the grid")
+
+    (limit, exit_code) = each(("", 0), ("clues 99\n", 1))
+    input = "{limit}empty-clues anywhere\nacross 1 3 SOL\n#......._\n#?......#\n"
+    expect run_command("--square 2,3", input: input).exit_code == exit_code
+    for (place, problem) in [
+      ("0,2", "is outside the grid"),
+      ("2,0", "is outside the grid"),
+      ("3,2", "is outside the grid"),
+      ("2,10", "is outside the grid"),
+      ("1,1", "is in the picture"),
+      ("2,2", "is already fixed as a clue square"),
+      ("1,9", "is already fixed as a letter"),
+      ("1,2", "is already fixed as a clue square"),
+      ("1,4", "is already fixed as a letter"),
+      ("1,6", "is already fixed as a clue square"),
+    ] {
+      expect run_command("--square {place}", input: input) == not_open("{place} {problem}")
+    }
+  })
+}
+
+test "--square takes two whole numbers with a comma between them" with scenarios {
+  with_tool(() => {
+    for value in [
+      "",
+      "1",
+      "1,",
+      ",2",
+      "1,2,3",
+      "1;2",
+      "a,b",
+      "1.0,2",
+      "-1,2",
+      "1,+2",
+      "1,{"9".repeat(30)}",
+    ] {
+      expect run_command("strip --square={value}")
+        == refusal("--square must be a row and a column of the grid, such as 7,1 (see --help)")
+    }
   })
 }
