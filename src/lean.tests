@@ -1,3 +1,4 @@
+import /test/recount
 import ./helpers { puzzle_of }
 import ./model
 
@@ -61,4 +62,23 @@ test "each open square leans as it does in the model's layouts" (seed: Int) {
     expect Lean.of(given, at, Nat.from_u64(u64(layouts.size)))
       == Lean { at, square, percent, is_forced }
   }
+}
+
+// Returns the independent counter's total, with this symbol in place of the puzzle's X.
+fn recounted(written: Str, symbol: Str) -> i128 {
+  line = recount.expected_gist(written.replace("X", symbol))[0]
+  i128.parse(line.trim_prefix("Legal layouts: "))
+}
+
+test "the share is the independent counter's, with more layouts than 64 bits can count" {
+  column = each(0, 1, 2, 60, 117, 119)
+  written = "clues ..30\nmax-singles 100\n{".".repeat(column)}X{".".repeat(119 - column)}"
+  (clues, letters) = (recounted(written, "?"), recounted(written, "_"))
+  (most, total) = (max(clues, letters), clues + letters)
+  expect total > u64.max_value()
+
+  given = puzzle_of(written.replace("X", "."))
+  found = Lean.of(given, Position { row: 0, column }, Census.of(Diagram(given)).total())
+  expect (found.square == :clue) == (clues >= letters) and found.is_forced == (most == total)
+  expect -total < 2 * found.percent * total - 200 * most <= total
 }

@@ -69,5 +69,13 @@ expect_exit 4 "$PROGRAM" parted --memory 10
 expect_exit 1 "$PROGRAM" parted
 expect_text out 'at least 3 separate areas'
 
+# The limit covers a run with --square, whose two sweeps don't need their memory at once. A mistake
+# in the square is found before either of them.
+expect_exit 4 "$PROGRAM" medium --square 13,5 --memory 20
+expect_exit 0 "$PROGRAM" medium --square 13,5 --memory 40
+expect_text out 'Row 13, column 5 is'
+expect_exit 2 "$PROGRAM" wide --square 21,1 --memory 100
+expect_text err '--square'
+
 expect_exit 0 "$PROGRAM" --help
 expect_text out usage
