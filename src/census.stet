@@ -32,13 +32,20 @@ pub spec fn Census.describes(self, layouts: [Layout]) -> Bool {
     }
 }
 
-spec data Listing { layouts: List<Layout> }
+pub spec data Listing { layouts: List<Layout> }
 
 // Every legal layout is counted exactly once, under its number of clue squares, and nothing else
 // is. A square is agreed exactly if all of those layouts agree on it.
 pub spec fn Census.is_right_for(self, puzzle: Puzzle) -> Bool {
   any listing: Listing {
     lists_legal_layouts(listing.layouts, puzzle) and @describes(listing.layouts)
+  }
+}
+
+// Whether this is the number of the puzzle's legal layouts.
+pub spec fn is_total(count: Int, puzzle: Puzzle) -> Bool {
+  any listing: Listing {
+    lists_legal_layouts(listing.layouts, puzzle) and listing.layouts.size == count
   }
 }
 

@@ -101,6 +101,10 @@ pub fn Puzzle.with_max_areas(self, max_areas: Size?) -> Puzzle {
 
 pub fn Puzzle.with_clue_at(self, at: Position) -> Puzzle {
   require @mark(at) == :open
+  claim every layout: Layout {
+    layout.keeps_promises(result)
+      == (layout.keeps_promises(self) and layout.squares.get(at) == :clue)
+  }
 
   var marks = @marks
   marks.set(at, :clue)

@@ -40,6 +40,10 @@ pub fn with_lean(take report: Text, lean: Lean) -> Text {
 }
 
 fn lean_line(lean: Lean) -> Text {
+  claim result.ends_with(
+    if lean.is_forced { "% of them, so it's forced.\n" } else { "% of them.\n" }
+  )
+
   kind = if lean.square is :clue { "a clue square" } else { "a letter" }
   ending = if lean.is_forced { ", so it's forced" } else { "" }
   "Row {lean.at.row + 1}, column {lean.at.column + 1} is {kind} in {lean.percent}% of them{ending}.\n"

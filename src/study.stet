@@ -41,6 +41,18 @@ pub fn findings(puzzle: Puzzle, sample_count: Size, asked: Position? = none) -> 
     }
   }
 
+  // The report on a square is the first sweep's, with a line that's right for the legal layouts.
+  claim if asked is some(at) and result.has_layout {
+    if sweep(puzzle, sample_count) returns plain {
+      any lean: Lean {
+        lean.at == at
+          and lean.is_right_for(puzzle)
+          and report.with_lean(plain.report, lean) returns _
+          and result.report == report.with_lean(plain.report, lean)
+      }
+    }
+  }
+
   var found = sweep(puzzle, sample_count)
   if found.has_layout {
     // The first sweep's diagram is gone by now, so the two never need their memory at once.
@@ -61,6 +73,7 @@ pub fn findings(puzzle: Puzzle, sample_count: Size, asked: Position? = none) -> 
 
 fn sweep(puzzle: Puzzle, sample_count: Size) -> Findings {
   claim result.has_layout == any layout: Layout { layout.keeps_promises(puzzle) }
+  claim census.is_total(result.total.value(), puzzle)
   claim match result.first_sample {
     some(sample) => sample.keeps_promises(puzzle)
     none => sample_count == 0 or not result.has_layout
