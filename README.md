@@ -66,6 +66,21 @@ The samples are the layouts with the fewest clue squares, and among those, the o
 sample's letters fall into two or more areas, its heading ends in their number, as in
 `, 2 separate areas`.
 
+## Which way a square leans
+A dot only says that a square is undecided. `--square ROW,COLUMN`, with both counted from 1, adds a
+line under the total, and changes nothing else. For the puzzle above, `--square 7,1` gives:
+
+    Legal layouts: 2,128
+    Row 7, column 1 is a clue square in 79% of them.
+
+The line names what the square is in most of the layouts, `a clue square` or `a letter`, and the clue
+square in an exact tie. The share is rounded to the nearest whole percent, and a half goes up. If all
+the layouts agree, it ends `in 100% of them, so it's forced.` A share of 99.5% also rounds to 100%,
+so **without that ending, some layouts still differ.** With no layout, there's no line.
+
+The square has to be open. One that's outside the grid, in the picture, marked `?` or `_`, or fixed
+by an answer (its letters, and the clue squares at its ends) is a mistake, even if there's no layout.
+
 ## Writing a puzzle
 A puzzle is a UTF-8 file, or standard input. It has a line for each row of the grid, where `.` is
 open, `#` is the picture, `?` has to be a clue square and `_` has to be a letter. The other lines are
@@ -129,6 +144,9 @@ A loose limit is costly on a long grid: `max-areas 50` takes 25 s and 1.5 GB at 
 leaves no layout, the puzzle is swept again without it, and then with as many higher limits as it
 takes to find the fewest areas. Those sweeps run one at a time, and `--memory` covers them all.
 
+`--square` sweeps the puzzle a second time, with that square marked. That takes up to twice the time
+and about the same memory, and `--memory` covers it. At 12 × 16, it's 77 s in place of 45 s.
+
 ## What's proved, checked and tested
 The proofs begin with the puzzle once it has been read. They end with the report's numbers and the
 symbol for each square, and are about the runs that finish. *Legal* is as described above, which
@@ -152,6 +170,8 @@ assumption, that `Frontier.after` returns for each node of the diagram. The swee
   the warning in the heading is only tested.
 - If a puzzle only has layouts without its `max-areas`, the report is the one that says so, and its
   number is the fewest areas that any of those layouts has.
+- The kind of square and the percentage for `--square` are those of the legal layouts, with ties and
+  rounding as described above. Its line ends in `so it's forced` exactly if they all agree.
 
 **Checked on every run,** or else the program panics.
 - Each sample has to pass a check before it's shown. That check is proved to pass exactly the legal
@@ -162,10 +182,12 @@ assumption, that `Frontier.after` returns for each node of the diagram. The swee
 - The sweep ends at one frontier at most, which the proof of the counts relies on.
 
 **Only tested.**
-- Reading the puzzle.
+- Reading the puzzle and the options, and refusing a square that isn't open.
 - Setting the numbers and symbols out as text, the line that counts the forced squares, the hint on
   where to look when there's no layout, and the exit codes.
 - That `max-areas` doesn't change the report of a puzzle that has no layout either way.
+- That the line from `--square` goes under the total, is left out if there's no layout, and changes
+  nothing else in the report.
 - That the samples differ and come best first.
 - That a run doesn't panic, and gives up at the memory limit.
 
@@ -181,10 +203,12 @@ In src/, `puzzle_file` reads a `puzzle`. `route` orders its squares, and `fronti
 to one square at a time. `diagram` joins the frontiers into a graph whose paths are the layouts, and
 `outlook` finds which paths can finish within the limits. `census` counts those, `samples` picks some
 for `layout` to check, and `report` writes it all out. `areas` counts a finished layout's areas, and
-`pieces` follows them for the frontier. `study` runs the sweeps that a report needs.
+`pieces` follows them for the frontier. `lean` works out which way a square leans, and `study` runs
+the sweeps that a report needs.
 
 The longer proofs are in src/proofs/. They show in turn that a frontier accepts just the legal
 layouts (`frontier`, `paths`), that those match its paths one to one (`listing`), that the `diagram`
 and the `outlook` keep just those paths, and that the census counts each once (`tally`, `advance`,
 `census`). For `max-areas`, they show that any one letter from each area counts them (`areas`), that
 each area ends at one letter of the route (`trace`), and that the frontier finds those (`pieces`).
+For `--square`, they show that two totals are enough to tell how a square leans (`lean`).
