@@ -148,48 +148,47 @@ takes to find the fewest areas. Those sweeps run one at a time, and `--memory` c
 and about the same memory, and `--memory` covers it. At 12 × 16, it's 77 s in place of 45 s.
 
 ## What's proved, checked and tested
-The proofs begin with the puzzle once it has been read. They end with the report's numbers and the
-symbol for each square, and are about the runs that finish. *Legal* is as described above, which
-`Layout.keeps_promises` in src/layout.stet states for the prover. `stet prove` lists one
-assumption, that `Frontier.after` returns for each node of the diagram. The sweep makes those calls.
+The proofs cover working out the numbers and each square's symbol, for any puzzle, in a run that
+finishes. **Reading the puzzle and printing the report are only tested.** That includes putting each
+number and symbol in the right place, with the right words beside it.
 
-**Proved, for any puzzle.**
+A *legal* layout keeps all the rules and limits under "Writing a puzzle", including `max-areas`.
+
+**Proved.**
 - Every legal layout is counted exactly once, under its number of clue squares, and nothing else is.
-  The total is their number, and the sweep finds no layout only if there is none.
-- An open square is marked forced exactly if all the legal layouts agree on it. The same drawing has
-  the picture and the `?` and `_` marks where they were put, and a dot for each undecided square.
-- Each fixed answer's own letters are the symbols for its squares, in the drawing of forced squares
-  and in each sample. Adding an answer never changes the kind of a square that's already marked, and
-  fixes none but its own and those at its ends. It leaves the limits and the grid's size alone.
-- An answer that has been read is only refused if it crosses an earlier one at a different letter,
-  or if no legal layout with the earlier ones has a word in just its squares.
-- A sample's other symbols, its arrows, and its numbers of clue squares and singles are its layout's.
-- All of that holds with `max-areas`, which is part of being legal. So no counted layout has more
-  areas than allowed, and with `max-areas 1` any of its letters can be reached from any other.
-- A sample's warning has its true number of areas, and is empty exactly if that's below two. Putting
-  the warning in the heading is only tested.
-- If a puzzle only has layouts without its `max-areas`, the report is the one that says so, and its
-  number is the fewest areas that any of those layouts has.
-- The kind of square and the percentage for `--square` are those of the legal layouts, with ties and
-  rounding as described above. Its line ends in `so it's forced` exactly if they all agree.
+  So the total is 0 only if there's no legal layout.
+- An open square is marked forced if all the legal layouts agree on it, and otherwise gets a dot.
+  The picture and your `?` and `_` marks keep their own symbols.
+- A fixed answer's squares get its own letters, in the drawing of forced squares and in each sample.
+- An answer fixes only its own squares and those at its ends. It never changes the picture, your
+  marks, an earlier answer, the limits or the grid's size.
+- An answer that's written correctly is only refused if it crosses an earlier one at a different
+  letter, or if no legal layout with the earlier answers has a word in just those squares.
+- A sample's symbols and arrows are right for its layout, and so are its numbers of clue squares and
+  singles.
+- A sample's warning has its true number of areas. There's a warning exactly if it has two or more.
+- With `max-areas 1`, every letter of a counted layout can be reached from every other.
+- If `max-areas` is all that leaves no layout, the program finds that out, and finds the fewest areas
+  of any layout that keeps the other limits.
+- For `--square`, the kind of square and the percentage are worked out correctly, including ties and
+  rounding. The square is found to be forced exactly if all the legal layouts agree on it.
 
-**Checked on every run,** or else the program panics.
-- Each sample has to pass a check before it's shown. That check is proved to pass exactly the legal
-  layouts. So it covers each word's clue square and length, letters in no word, empty clue squares,
-  the picture, the `?` and `_` marks, the fixed answers, and the limits on clue squares, singles and
-  areas.
+**Checked on every run,** or else the program stops with an internal error.
+- Each sample is legal. The check itself is proved to pass every legal layout, and no other.
 - There are as many samples as were asked for, or as there are legal layouts if that's fewer.
-- The sweep ends at one frontier at most, which the proof of the counts relies on.
+- All the layouts end the sweep in the same state, which the proof of the counts relies on.
 
-**Only tested.**
-- Reading the puzzle and the options, and refusing a square that isn't open.
-- Setting the numbers and symbols out as text, the line that counts the forced squares, the hint on
-  where to look when there's no layout, and the exit codes.
+**Also only tested.**
+- Reading the options, refusing a square that isn't open, and the exit codes.
+- The two numbers in `Forced squares: 24 of 47 open`.
+- The other explanations of why there's no layout, such as the hint on where to look.
 - That `max-areas` doesn't change the report of a puzzle that has no layout either way.
-- That the line from `--square` goes under the total, is left out if there's no layout, and changes
-  nothing else in the report.
+- That `--square` adds no line if there's no layout, and changes nothing else in the report.
 - That the samples differ and come best first.
-- That a run doesn't panic, and gives up at the memory limit.
+- That a run doesn't crash, and gives up at the memory limit.
+
+`Layout.keeps_promises`, in src/layout.stet, tells the prover what's legal. `stet prove` lists one
+assumption: that each step of the sweep, `Frontier.after`, returns. It does in any run that finishes.
 
 The tests compare reports with two references, which share no code with the program:
 - src/model.tests lists every layout of drawn puzzles of up to 56 squares. Many have fixed answers,
