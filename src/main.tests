@@ -325,13 +325,46 @@ test "--square rounds a half percent up" with scenarios {
   expect_report("--square 2,3 -n 0", "max-singles 2\n##....\n......\n......\n......\n", expected)
 }
 
-test "--square doesn't call a square forced just because its share rounds to 100%" with scenarios {
-  with_tool(() => {
-    input = "max-singles 4\n##.....\n" + ".......\n".repeat(8)
-    lines = run_command("--square 3,4 -n 0", input: input).stdout.lines().map(line => "{line}")
-    expect lines[..2] == ["Legal layouts: 486,336", "Row 3, column 4 is a letter in 100% of them."]
-    expect lines[7].words().get(4) == "."
-  })
+test "--square says over 99% if the share rounds to 100%, but some layouts differ" with scenarios {
+  expected = """
+    Legal layouts: 486,336
+    Row 3, column 4 is a letter in over 99% of them.
+
+    Forced squares: 11 of 61 open
+       1  2  3  4  5  6  7
+    1  #  # [?] .  .  .  .
+    2 [?] .  .  .  .  .  .
+    3  .  . [_] .  . [_][_]
+    4  .  .  .  .  .  .  .
+    5  .  .  .  .  .  .  .
+    6  .  .  .  .  .  .  .
+    7  .  .  .  .  .  .  .
+    8  .  . [_] .  . [_][_]
+    9  .  . [_] .  . [_][_]
+
+    Clue squares  Layouts
+              13        2
+              14       59
+              15      709
+              16    4,681
+              17   19,185
+              18   52,007
+              19   95,691
+              20  121,006
+              21  104,544
+              22   60,085
+              23   22,457
+              24    5,143
+              25      723
+              26       43
+              27        1
+
+    # picture  _ letter  ? clue square  [ ] forced  . undecided
+    > clue across  v clue down  + both clues
+
+    """
+
+  expect_report("--square 3,4 -n 0", "max-singles 4\n##.....\n" + ".......\n".repeat(8), expected)
 }
 
 test "with no layout, --square adds no line" with scenarios {
