@@ -44,6 +44,9 @@ fn lean_line(lean: Lean) -> Text {
     if lean.is_forced { "% of them, so it's forced.\n" } else { "% of them.\n" }
   )
 
+  // Only a forced square is ever given as 100%.
+  claim not result.ends_with(" 100% of them.\n")
+
   kind = if lean.square is :clue { "a clue square" } else { "a letter" }
   ending = if lean.is_forced { ", so it's forced" } else { "" }
   "Row {lean.at.row + 1}, column {lean.at.column + 1} is {kind} in {lean.percent}% of them{ending}.\n"
