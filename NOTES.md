@@ -1,10 +1,7 @@
 # Notes
 
 ## Open questions
-- What should `--square` say when a share rounds to 100%, but some layouts differ? The ticket ends
-  the line with "so it's forced" at 100%, which would break rule 5 from 99.5% up. For now the share
-  is rounded as asked, and the ending is left out: `Row 2, column 3 is a letter in 100% of them.`
-  The drawing has a dot there. Would "over 99%" be clearer?
+None.
 
 ## Rules that must always hold
 1. Every word in an offered layout has a clue square directly before it, and an allowed length.
@@ -22,6 +19,7 @@
 9. A square's share comes from exact counts of the layouts that keep all my limits, however many
    there are.
 10. Asking about a square changes nothing else in the report.
+11. Only a forced square is ever given as 100%.
 
 ## Other rules
 - `--square` names what the square is in most layouts, or the clue square in a tie. That goes by the

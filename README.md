@@ -75,8 +75,8 @@ line under the total, and changes nothing else. For the puzzle above, `--square 
 
 The line names what the square is in most of the layouts, `a clue square` or `a letter`, and the clue
 square in an exact tie. The share is rounded to the nearest whole percent, and a half goes up. If all
-the layouts agree, it ends `in 100% of them, so it's forced.` A share of 99.5% also rounds to 100%,
-so **without that ending, some layouts still differ.** With no layout, there's no line.
+the layouts agree, it ends `in 100% of them, so it's forced.` If the share rounds to 100 but some
+layouts differ, it ends `in over 99% of them.` With no layout, there's no line.
 
 The square has to be open. One that's outside the grid, in the picture, marked `?` or `_`, or fixed
 by an answer (its letters, and the clue squares at its ends) is a mistake, even if there's no layout.

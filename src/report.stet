@@ -48,8 +48,9 @@ fn lean_line(lean: Lean) -> Text {
   claim not result.ends_with(" 100% of them.\n")
 
   kind = if lean.square is :clue { "a clue square" } else { "a letter" }
+  share = if lean.percent < 100 or lean.is_forced { "{lean.percent}" } else { "over 99" }
   ending = if lean.is_forced { ", so it's forced" } else { "" }
-  "Row {lean.at.row + 1}, column {lean.at.column + 1} is {kind} in {lean.percent}% of them{ending}.\n"
+  "Row {lean.at.row + 1}, column {lean.at.column + 1} is {kind} in {share}% of them{ending}.\n"
 }
 
 fn no_layouts(cause: Str) -> Text { "Legal layouts: 0\n{cause}\n" }

@@ -46,8 +46,9 @@ test "asking about a square adds a line under the total, and changes nothing els
     if not layouts.is_empty() {
       (symbol, percent, is_forced) = model.lean(layouts, (row, column))
       kind = if symbol == '?' { "clue square" } else { "letter" }
+      share = if percent == 100 and not is_forced { "over 99%" } else { "{percent}%" }
       ending = if is_forced { "them, so it's forced" } else { "them" }
-      lines.insert(1, "Row {row + 1}, column {column + 1} is a {kind} in {percent}% of {ending}.\n")
+      lines.insert(1, "Row {row + 1}, column {column + 1} is a {kind} in {share} of {ending}.\n")
     }
 
     expect findings(given, 3, Position { row, column })
