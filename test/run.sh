@@ -18,6 +18,15 @@ expect_text() {
   grep -qF -- "$2" "$1" || { echo "expected '$2' in $1, but got: $(cat "$1")"; exit 1; }
 }
 
+expect_cause() {
+  printf 'Legal layouts: 0\n%s\n' "$1" | diff -u - out
+}
+
+# rows COUNT ROW
+rows() {
+  for _ in $(seq "$1"); do echo "$2"; done
+}
+
 echo ....... > strip
 expect_exit 0 "$PROGRAM" strip
 expect_text out 'Legal layouts: 5'
@@ -76,6 +85,22 @@ expect_exit 0 "$PROGRAM" medium --square 13,5 --memory 40
 expect_text out 'Row 13, column 5 is'
 expect_exit 2 "$PROGRAM" wide --square 21,1 --memory 100
 expect_text err '--square'
+
+# An answer of the wrong length is named without a sweep, but after any mistake.
+{ printf 'length 3..8\nacross 15 2 MIDSOMMAR\n'; rows 4 '####.......'; rows 11 ...........; } > long
+expect_exit 1 "$PROGRAM" long --memory 1
+expect_cause "MIDSOMMAR has 9 letters, which isn't an allowed length."
+expect_exit 2 "$PROGRAM" long --square 1,1
+echo 'across 1 2 SOL' >> long
+expect_exit 2 "$PROGRAM" long
+
+{
+  printf 'length 3..8\nmax-areas 1\nacross 16 11 öl\n'
+  rows 4 '####........'
+  rows 12 ............
+} > short
+expect_exit 1 "$PROGRAM" short --square 8,8 --memory 1
+expect_cause "ÖL has 2 letters, which isn't an allowed length."
 
 expect_exit 0 "$PROGRAM" --help
 expect_text out usage
