@@ -34,6 +34,11 @@ pub fn findings(puzzle: Puzzle, sample_count: Size, asked: Position? = none) -> 
   // A puzzle that can be laid out is never called impossible, or the other way around.
   claim result.has_layout == any layout: Layout { layout.keeps_promises(puzzle) }
 
+  // An answer of the wrong length costs no sweep, wherever it is and however large the grid.
+  claim before Diagram.new(_) {
+    every answer in puzzle.answers { puzzle.limits.word_length.includes(answer.letters.size) }
+  }
+
   // If only max-areas stands in the way, the report gives the fewest areas of any layout.
   claim every fewest: Size {
     if puzzle.limits.max_areas is some(most) and fewest > most and is_fewest(puzzle, fewest) {
