@@ -47,7 +47,8 @@ None.
 - With no layout, nothing is forced. The report has a line on the cause, or on where to look. That
   names a row by whose end every attempt has failed, or a column if the grid is wider than it's tall.
 - A fixed answer that doesn't fit, has no room for its clue, or clashes with a mark or another answer
-  is a mistake in the puzzle. One whose length isn't allowed just leaves no layout.
+  is a mistake in the puzzle. One whose length isn't allowed just leaves no layout, and is named
+  ahead of any other cause.
 - Answers may use any Unicode letters, and are shown in capitals. Å, Ä and Ö each take one square.
   A letter with no one-letter capital, such as ß, stays as it is. An accent or a vowel sign that
   Unicode can't join to its letter is a mistake.

@@ -111,6 +111,11 @@ layout, the report gives the fewest areas of any layout that keeps the other lim
 
 If there's no layout without the line either, the report is what it would be without it.
 
+An answer that's too long or too short leaves no layout. The report names the first such answer in
+the file at once, however large the grid:
+
+    MIDSOMMAR has 9 letters, which isn't an allowed length.
+
 The exit code is 0 if there's a layout, 1 if there's none, 2 for a mistake in the puzzle or the
 options, 3 if the output was lost, and 4 if the sweep and its samples need more memory than
 `--memory MB` allows (4000 by default), or than the machine has.

@@ -6,7 +6,7 @@ import ./diagram { Diagram }
 import ./grid { Direction, Position }
 import ./layout { Layout }
 import ./lean { Lean }
-import ./puzzle { Mark, Puzzle }
+import ./puzzle { Answer, Mark, Puzzle }
 import ./route
 
 pub fn text(puzzle: Puzzle, diagram: Diagram, census: Census, samples: [Layout]) -> Text {
@@ -60,13 +60,13 @@ pub fn too_many_areas(fewest: Size, allowed: Size) -> Text {
   no_layouts("The letters fall into at least {fewest} separate areas, and max-areas is {allowed}.")
 }
 
-fn why_none(puzzle: Puzzle, diagram: Diagram) -> Text {
-  for answer in puzzle.answers {
-    if puzzle.limits.word_length.allows(answer.letters.size) { continue }
-    word = answer.letters.map(letter => "{letter}").join("")
-    return "{word} has {answer.letters.size} letters, which isn't an allowed length."
-  }
+// The whole report for a puzzle with an answer that's too long or too short.
+pub fn wrong_length(answer: Answer) -> Text {
+  word = answer.letters.map(letter => "{letter}").join("")
+  no_layouts("{word} has {answer.letters.size} letters, which isn't an allowed length.")
+}
 
+fn why_none(puzzle: Puzzle, diagram: Diagram) -> Text {
   stuck = diagram.stuck_at()
     else return "The words can be laid out, but not within the limits on clue squares and singles."
 

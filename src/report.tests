@@ -68,8 +68,6 @@ test "with no layout nothing is forced, and the report says where to look" {
     == "Legal layouts: 0\nEvery attempt has broken a rule or a limit by the end of column 5. "
       + "Look first near row 1.\n"
   expect report_on("clues 9|....").ends_with("not within the limits on clue squares and singles.\n")
-  expect report_on("length 4..|across 1 2 SOL|....")
-    == "Legal layouts: 0\nSOL has 3 letters, which isn't an allowed length.\n"
 }
 
 // The attempt ?__?_ keeps every rule until its fifth square.

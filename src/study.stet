@@ -5,7 +5,7 @@ import ./areas
 import ./census { Census }
 import ./diagram { Diagram }
 import ./grid { Position }
-import ./layout { Layout }
+import ./layout { Layout, word_fits_marks }
 import ./lean { Lean }
 import ./puzzle { Puzzle }
 import ./report
@@ -35,8 +35,15 @@ pub fn findings(puzzle: Puzzle, sample_count: Size, asked: Position? = none) -> 
   claim result.has_layout == any layout: Layout { layout.keeps_promises(puzzle) }
 
   // An answer of the wrong length costs no sweep, wherever it is and however large the grid.
+  spec lengths = puzzle.limits.word_length
   claim before Diagram.new(_) {
-    every answer in puzzle.answers { puzzle.limits.word_length.includes(answer.letters.size) }
+    every answer in puzzle.answers { lengths.includes(answer.letters.size) }
+  }
+
+  // Of several such answers, the report names the first.
+  claim if puzzle.answers.first_where(answer => not lengths.includes(answer.letters.size))
+      is some(first) {
+    result.report == report.wrong_length(first)
   }
 
   // If only max-areas stands in the way, the report gives the fewest areas of any layout.
@@ -56,6 +63,15 @@ pub fn findings(puzzle: Puzzle, sample_count: Size, asked: Position? = none) -> 
           and result.report == report.with_lean(plain.report, lean)
       }
     }
+  }
+
+  for answer in puzzle.answers {
+    if puzzle.limits.word_length.allows(answer.letters.size) { continue }
+    prove every layout: Layout { not layout.keeps_promises(puzzle.with_max_areas(none)) } by {
+      word_fits_marks(layout, puzzle.with_max_areas(none), answer)
+    }
+
+    return Findings { report: report.wrong_length(answer), has_layout: false }
   }
 
   var found = sweep(puzzle, sample_count)

@@ -6,6 +6,17 @@ fn refusal(fewest: Int, allowed: Int) -> Findings {
   Findings { report: "Legal layouts: 0\n{cause}\n", has_layout: false }
 }
 
+test "the first answer in the file that's too long or too short is named" {
+  expect findings(puzzle_of("length 4..|across 1 2 SOL|...."), 1).report
+    == "Legal layouts: 0\nSOL has 3 letters, which isn't an allowed length.\n"
+
+  (first, second) = each(("SOMMAR", "ÖL"), ("ÖL", "SOMMAR"))
+  written = "length 3..5|across 2 2 SOL|down 90 99 {first}|across 4 2 {second}|"
+    + "{".".repeat(99)}|".repeat(99)
+  expect findings(puzzle_of(written), 1).report
+    == "Legal layouts: 0\n{first} has {first.char_count()} letters, which isn't an allowed length.\n"
+}
+
 test "every limit below the model's fewest areas is told that number" (seed: Int) {
   case = model.random_case(seed)
   fewest = case.layouts().map(found => found.areas).min() else return

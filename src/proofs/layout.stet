@@ -97,10 +97,10 @@ pub proof fn Layout.totals_by_lines(self, heading: Direction) {
   }
 }
 
-// A legal layout's word has a clue square before it, and agrees with the puzzle's marks.
+// A legal layout's word has a clue square before it and an allowed length, and fits the marks.
 pub proof fn word_fits_marks(layout: Layout, puzzle: Puzzle, answer: Answer) {
   claim if layout.keeps_promises(puzzle) and layout.is_whole_word(answer) {
-    puzzle.has_room_for(answer)
+    puzzle.has_room_for(answer) and puzzle.limits.word_length.includes(answer.letters.size)
   }
 
   if layout.keeps_promises(puzzle) and layout.is_whole_word(answer) {
