@@ -196,6 +196,26 @@ test "max-areas isn't blamed if there's no layout without it" with scenarios {
   })
 }
 
+test "if clues allows too few clue squares, the report says how many it takes" with scenarios {
+  set_time_limit(120s)
+  (input, cause) = each(
+    (
+      "length 3..8\nclues 0..20\n" + "####.....\n".repeat(4) + ".........\n".repeat(9),
+      "A layout needs at least 25 clue squares, and clues allows at most 20.",
+    ),
+    (
+      "length 2..5\nclues 12..17\nmax-areas 1\n" + "###....\n".repeat(3) + ".......\n".repeat(6),
+      "A layout needs at least 18 clue squares, and clues allows at most 17.",
+    ),
+    ("clues 0\n...\n", "A layout needs at least 1 clue square, and clues allows at most 0."),
+  )
+
+  with_tool(() => {
+    expect run_command("", input: input)
+      == CommandResult { exit_code: 1, stdout: "Legal layouts: 0\n{cause}\n" }
+  })
+}
+
 const midsummer = "length 2..6\nclues 0..19\nmax-singles 4\nacross 6 2 SOMMAR\n"
   + "###....\n".repeat(3)
   + ".......\n".repeat(6)
