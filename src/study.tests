@@ -27,6 +27,28 @@ test "every limit below the model's fewest areas is told that number" (seed: Int
   expect fewest == 0 or fewest_areas(puzzle_of(case.file()), 0, 20) == fewest
 }
 
+test "clues is blamed exactly if its top is below the model's fewest clue squares" (seed: Int) {
+  case = if each(false, true) {
+    model.spoiled_case(seed) else return
+  } else {
+    model.random_case_with_areas(seed)
+  }
+
+  loose = Case { ..case, fewest_clues: 0, most_clues: 99, most_areas: 99 }
+  needed = loose.layouts().map(found => found.clues).min()
+  for most_clues in 0..=(needed else 10) + 1 {
+    limited = Case { ..case, fewest_clues: min(case.fewest_clues, most_clues), most_clues }
+    found = findings(puzzle_of(limited.file()), 0)
+    if needed is some(fewest) and fewest > most_clues {
+      squares = if fewest == 1 { "1 clue square" } else { "{fewest} clue squares" }
+      cause = "A layout needs at least {squares}, and clues allows at most {most_clues}."
+      expect found == Findings { report: "Legal layouts: 0\n{cause}\n", has_layout: false }
+    } else {
+      expect not found.report.contains("clues allows")
+    }
+  }
+}
+
 test "with no layout either way, the report is what it would be without the limit" (seed: Int) {
   case = model.spoiled_case(seed) else return
   if not case.layouts().is_empty() { return }
