@@ -20,6 +20,7 @@ None.
    there are.
 10. Asking about a square changes nothing else in the report.
 11. Only a forced square is ever given as 100%.
+12. A cause that the report gives for having no layout is true, and so are its numbers.
 
 ## Other rules
 - `--square` names what the square is in most layouts, or the clue square in a tie. That goes by the

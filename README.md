@@ -111,6 +111,11 @@ layout, the report gives the fewest areas of any layout that keeps the other lim
 
 If there's no layout without the line either, the report is what it would be without it.
 
+If every layout needs more clue squares than `clues` allows, the report gives the fewest clue squares
+of any layout of the puzzle without its `clues` and `max-areas` lines:
+
+    A layout needs at least 25 clue squares, and clues allows at most 20.
+
 An answer that's too long or too short leaves no layout. The report names the first such answer in
 the file at once, however large the grid:
 

@@ -49,6 +49,16 @@ pub spec fn is_total(count: Int, puzzle: Puzzle) -> Bool {
   }
 }
 
+// Whether some legal layout has this many clue squares, and none has fewer.
+pub spec fn is_fewest_clues(count: Int, puzzle: Puzzle) -> Bool {
+  (any layout: Layout {
+    layout.keeps_promises(puzzle) and layout.clue_total() == count
+  })
+    and every layout: Layout {
+      if layout.keeps_promises(puzzle) { layout.clue_total() >= count }
+    }
+}
+
 pub fn Census.of(diagram: Diagram) -> Census {
   claim result.is_right_for(diagram.course.puzzle) by { describes_layouts(result, diagram.course) }
 

@@ -99,6 +99,10 @@ pub fn Puzzle.with_max_areas(self, max_areas: Size?) -> Puzzle {
   Puzzle { ..self, limits: Limits { ..@limits, max_areas } }
 }
 
+pub fn Puzzle.with_any_clues_and_areas(self) -> Puzzle {
+  Puzzle { ..self, limits: Limits { ..@limits, clues: Bounds {}, max_areas: none } }
+}
+
 pub fn Puzzle.with_clue_at(self, at: Position) -> Puzzle {
   require @mark(at) == :open
   claim every layout: Layout {

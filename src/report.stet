@@ -60,6 +60,12 @@ pub fn too_many_areas(fewest: Size, allowed: Size) -> Text {
   no_layouts("The letters fall into at least {fewest} separate areas, and max-areas is {allowed}.")
 }
 
+// The whole report for a puzzle whose layouts all have more clue squares than it allows.
+pub fn too_few_clues(fewest: Int, allowed: Size) -> Text {
+  needed = fewest.with_noun("clue square", "clue squares")
+  no_layouts("A layout needs at least {needed}, and clues allows at most {allowed}.")
+}
+
 // The whole report for a puzzle with an answer that's too long or too short.
 pub fn wrong_length(answer: Answer) -> Text {
   word = answer.letters.map(letter => "{letter}").join("")

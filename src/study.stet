@@ -1,5 +1,5 @@
-// Runs the sweeps that a puzzle's report needs. That's one, unless max-areas leaves no layout or
-// the constructor asks about a square.
+// Runs the sweeps that a puzzle's report needs. It may take more than one to say why there's no
+// layout, or which way a square leans.
 import big { Nat }
 import ./areas
 import ./census { Census }
@@ -29,6 +29,11 @@ spec fn is_fewest(puzzle: Puzzle, count: Int) -> Bool {
   is_enough(puzzle, count) and not is_enough(puzzle, count - 1)
 }
 
+// Whether this is the fewest clue squares of any layout, leaving out `clues` and `max-areas`.
+spec fn needs_clues(puzzle: Puzzle, count: Int) -> Bool {
+  census.is_fewest_clues(count, puzzle.with_any_clues_and_areas())
+}
+
 // `asked` is an open square, and the report says which way it leans.
 pub fn findings(puzzle: Puzzle, sample_count: Size, asked: Position? = none) -> Findings {
   // A puzzle that can be laid out is never called impossible, or the other way around.
@@ -53,6 +58,22 @@ pub fn findings(puzzle: Puzzle, sample_count: Size, asked: Position? = none) -> 
     }
   }
 
+  // If every layout has more clue squares than are allowed, the report gives the fewest.
+  claim every fewest: Size {
+    if puzzle.limits.clues.most is some(most) and fewest > most and needs_clues(puzzle, fewest) {
+      result.report == report.too_few_clues(fewest, most)
+    }
+  }
+
+  // Neither limit is ever blamed wrongly, or with a wrong number.
+  claim before report.too_many_areas(fewest, most) {
+    puzzle.limits.max_areas == most and fewest > most and is_fewest(puzzle, fewest)
+  }
+
+  claim before report.too_few_clues(fewest, most) {
+    puzzle.limits.clues.most == most and fewest > most and needs_clues(puzzle, fewest)
+  }
+
   // The report on a square is the first sweep's, with a line that's right for the legal layouts.
   claim if asked is some(at) and result.has_layout {
     if sweep(puzzle, sample_count) returns plain {
@@ -67,8 +88,9 @@ pub fn findings(puzzle: Puzzle, sample_count: Size, asked: Position? = none) -> 
 
   for answer in puzzle.answers {
     if puzzle.limits.word_length.allows(answer.letters.size) { continue }
-    prove every layout: Layout { not layout.keeps_promises(puzzle.with_max_areas(none)) } by {
-      word_fits_marks(layout, puzzle.with_max_areas(none), answer)
+    spec loose = puzzle.with_any_clues_and_areas()
+    prove every layout: Layout { not layout.keeps_promises(loose) } by {
+      word_fits_marks(layout, loose, answer)
     }
 
     return Findings { report: report.wrong_length(answer), has_layout: false }
@@ -84,12 +106,20 @@ pub fn findings(puzzle: Puzzle, sample_count: Size, asked: Position? = none) -> 
     return found
   }
 
-  allowed = puzzle.limits.max_areas else return found
+  if puzzle.limits.max_areas is some(allowed) {
+    found = sweep(puzzle.with_max_areas(none), 1)
+    if found.first_sample is some(sample) {
+      fewest = fewest_areas(puzzle, allowed, areas.count(sample.squares))
+      return Findings { report: report.too_many_areas(fewest, allowed), has_layout: false }
+    }
+  }
 
-  unlimited = sweep(puzzle.with_max_areas(none), 1)
-  sample = unlimited.first_sample else return unlimited
-  fewest = fewest_areas(puzzle, allowed, areas.count(sample.squares))
-  Findings { report: report.too_many_areas(fewest, allowed), has_layout: false }
+  allowed = puzzle.limits.clues.most else return found
+  if fewest_clues(puzzle) is some(fewest) and fewest > allowed {
+    return Findings { report: report.too_few_clues(fewest, allowed), has_layout: false }
+  }
+
+  found
 }
 
 fn sweep(puzzle: Puzzle, sample_count: Size) -> Findings {
@@ -127,4 +157,14 @@ fn fewest_areas(puzzle: Puzzle, too_few: Size, enough: Size) -> Size {
   }
 
   high
+}
+
+// Returns none if no number of clue squares would do.
+fn fewest_clues(puzzle: Puzzle) -> Int? {
+  claim every count: Int { (result == count) == needs_clues(puzzle, count) }
+
+  loose = puzzle.with_any_clues_and_areas()
+  census = Census.of(Diagram(loose))
+  proof census.begins_with_fewest_clues(loose)
+  census.by_clues.first()?.clues
 }

@@ -133,3 +133,45 @@ pub proof fn Census.has_a_layout_behind_it(self, puzzle: Puzzle) {
     }
   }
 }
+
+// The subtotals up to `last` only count layouts in their own range of clue squares.
+proof fn counts_within(census: Census, layouts: [Layout], last: Int) {
+  require census.describes(layouts), 0 <= last < census.by_clues.size
+  decreases last
+
+  spec subtotals = census.by_clues
+  claim subtotals[0].clues <= subtotals[last].clues
+  claim subtotals[..last + 1].sum(subtotal => subtotal.layouts.value())
+    <= layouts.count(layout => subtotals[0].clues <= layout.clue_total() <= subtotals[last].clues)
+
+  if last > 0 { counts_within(census, layouts, last - 1) }
+}
+
+proof fn lists_fewest_clues(census: Census, layouts: [Layout], puzzle: Puzzle) {
+  require census.describes(layouts), lists_legal_layouts(layouts, puzzle), census.by_clues.size > 0
+
+  spec fewest = census.by_clues[0].clues
+  claim is_fewest_clues(fewest, puzzle)
+
+  // The subtotals add up to all the layouts, so none is below their range.
+  counts_within(census, layouts, census.by_clues.size - 1)
+  prove every layout in layouts { layout.clue_total() >= fewest }
+  if layouts.first_where(layout => layout.clue_total() == fewest) is some(best) {
+    prove layouts.count_of(best) > 0 and best.keeps_promises(puzzle)
+  }
+}
+
+pub proof fn Census.begins_with_fewest_clues(self, puzzle: Puzzle) {
+  require @is_right_for(puzzle)
+  claim if @by_clues.first() is some(first) { is_fewest_clues(first.clues, puzzle) }
+
+  prove every listing: Listing {
+    if lists_legal_layouts(listing.layouts, puzzle)
+        and @describes(listing.layouts)
+        and @by_clues.size > 0 {
+      is_fewest_clues(@by_clues[0].clues, puzzle)
+    }
+  } by {
+    lists_fewest_clues(self, listing.layouts, puzzle)
+  }
+}
