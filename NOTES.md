@@ -31,6 +31,9 @@ None.
 - Separate areas are allowed unless `max-areas` limits them.
 - If `max-areas` leaves no layout, the report gives the fewest areas of any layout that keeps all the
   other limits. If there's no such layout, the report is what it would be without the line.
+- If there's no layout and the sweep without `max-areas` runs out of memory, the exit code is 4,
+  unless `clues` has a top. Then its fewest clue squares are out of reach too, so the exit code is 1,
+  and the hint is the one for the puzzle as it's written, with `max-areas`.
 - `max-areas` is written in digits alone, and no number is too large.
 - `empty-clues corners` is the default, even where a picture away from the corners then has no
   layout, since `anywhere` fills the count with unused clue squares. Either way, an empty clue square

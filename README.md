@@ -116,6 +116,10 @@ of any layout of the puzzle without its `clues` and `max-areas` lines:
 
     A layout needs at least 25 clue squares, and clues allows at most 20.
 
+Finding that number takes a sweep without those two lines, which can cost far more than the first.
+**If it needs more memory than `--memory` allows, you still get the report of 0 and exit code 1,**
+with a hint on where to look in place of the number. A higher `--memory` may then find it.
+
 An answer that's too long or too short leaves no layout. The report names the first such answer in
 the file at once, however large the grid:
 

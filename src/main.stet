@@ -5,7 +5,6 @@ import cli
 import io
 import runtime
 import system
-import tasks
 import ./bounds
 import ./grid { Position }
 import ./puzzle { Puzzle }
@@ -114,14 +113,8 @@ fn main() -> u8 {
     return complain(exit_bad_input, mistake.message)
   }
 
-  // A wide grid can need more memory than any machine has, and its size alone doesn't tell.
-  limits = tasks.Limits { memory: options.memory * megabyte }
-  findings = tasks.isolated(
-    limits: limits,
-    () => study.findings(puzzle, options.samples, asked),
-  ) catch tasks.StopReport(stop) {
-    if stop.reason is not :memory { panic("the sweep was stopped: {stop}") }
-    return complain(exit_too_large, out_of_memory(options.memory))
+  findings = study.findings(puzzle, options.samples, asked, options.memory * megabyte) catch stop {
+    stop.fallback else return complain(exit_too_large, out_of_memory(options.memory))
   }
 
   io.with_stdout(write => write(findings.report)) catch e {

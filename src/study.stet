@@ -1,6 +1,7 @@
 // Runs the sweeps that a puzzle's report needs. It may take more than one to say why there's no
 // layout, or which way a square leans.
 import big { Nat }
+import tasks
 import ./areas
 import ./census { Census }
 import ./diagram { Diagram }
@@ -18,6 +19,9 @@ pub data Findings {
   first_sample: Layout? = none,
 }
 
+// A sweep needed too much memory. `fallback` is a report that can be given all the same.
+pub data OutOfMemory { fallback: Findings? = none }
+
 // Whether some layout has at most this many areas, and keeps all of the puzzle's other limits.
 spec fn is_enough(puzzle: Puzzle, count: Int) -> Bool {
   any layout: Layout {
@@ -34,10 +38,37 @@ spec fn needs_clues(puzzle: Puzzle, count: Int) -> Bool {
   census.is_fewest_clues(count, puzzle.with_any_clues_and_areas())
 }
 
-// `asked` is an open square, and the report says which way it leans.
-pub fn findings(puzzle: Puzzle, sample_count: Size, asked: Position? = none) -> Findings {
+// If only max-areas stands in the way, the report gives the fewest areas of any layout. If every
+// layout has more clue squares than are allowed, it gives the fewest of those.
+spec fn names_the_limit(text: Str, puzzle: Puzzle) -> Bool {
+  every fewest: Size {
+    (if puzzle.limits.max_areas is some(most) and fewest > most and is_fewest(puzzle, fewest) {
+      if report.too_many_areas(fewest, most) returns expected { text == expected }
+    })
+      and if puzzle.limits.clues.most is some(most)
+          and fewest > most
+          and needs_clues(puzzle, fewest) {
+            if report.too_few_clues(fewest, most) returns expected { text == expected }
+          }
+  }
+}
+
+// `asked` is an open square, and the report says which way it leans. Each sweep may use `memory`
+// bytes, and frees them before the next.
+pub fn findings(
+  puzzle: Puzzle,
+  sample_count: Size,
+  asked: Position? = none,
+  memory: Int = Int.max_value(),
+) -> Findings {
   // A puzzle that can be laid out is never called impossible, or the other way around.
-  claim result.has_layout == any layout: Layout { layout.keeps_promises(puzzle) }
+  claim if succeeds {
+    result.has_layout == any layout: Layout { layout.keeps_promises(puzzle) }
+  }
+
+  claim if fails OutOfMemory { fallback: some(_) } {
+    every layout: Layout { not layout.keeps_promises(puzzle) }
+  }
 
   // An answer of the wrong length costs no sweep, wherever it is and however large the grid.
   spec lengths = puzzle.limits.word_length
@@ -48,34 +79,13 @@ pub fn findings(puzzle: Puzzle, sample_count: Size, asked: Position? = none) -> 
   // Of several such answers, the report names the first.
   claim if puzzle.answers.first_where(answer => not lengths.includes(answer.letters.size))
       is some(first) {
-    result.report == report.wrong_length(first)
+    succeeds and result.report == report.wrong_length(first)
   }
 
-  // If only max-areas stands in the way, the report gives the fewest areas of any layout.
-  claim every fewest: Size {
-    if puzzle.limits.max_areas is some(most) and fewest > most and is_fewest(puzzle, fewest) {
-      result.report == report.too_many_areas(fewest, most)
-    }
-  }
-
-  // If every layout has more clue squares than are allowed, the report gives the fewest.
-  claim every fewest: Size {
-    if puzzle.limits.clues.most is some(most) and fewest > most and needs_clues(puzzle, fewest) {
-      result.report == report.too_few_clues(fewest, most)
-    }
-  }
-
-  // Neither limit is ever blamed wrongly, or with a wrong number.
-  claim before report.too_many_areas(fewest, most) {
-    puzzle.limits.max_areas == most and fewest > most and is_fewest(puzzle, fewest)
-  }
-
-  claim before report.too_few_clues(fewest, most) {
-    puzzle.limits.clues.most == most and fewest > most and needs_clues(puzzle, fewest)
-  }
+  claim if succeeds { names_the_limit(result.report, puzzle) }
 
   // The report on a square is the first sweep's, with a line that's right for the legal layouts.
-  claim if asked is some(at) and result.has_layout {
+  claim if succeeds and asked is some(at) and result.has_layout {
     if sweep(puzzle, sample_count) returns plain {
       any lean: Lean {
         lean.at == at
@@ -96,30 +106,64 @@ pub fn findings(puzzle: Puzzle, sample_count: Size, asked: Position? = none) -> 
     return Findings { report: report.wrong_length(answer), has_layout: false }
   }
 
-  var found = sweep(puzzle, sample_count)
-  if found.has_layout {
-    // The first sweep's diagram is gone by now, so the two never need their memory at once.
-    if asked is some(at) {
-      found.report = report.with_lean(take found.report, Lean.of(puzzle, at, found.total))
-    }
+  var found = within_memory(memory, () => sweep(puzzle, sample_count))
+  if not found.has_layout { return explained(puzzle, found, memory) }
 
-    return found
-  }
-
-  if puzzle.limits.max_areas is some(allowed) {
-    found = sweep(puzzle.with_max_areas(none), 1)
-    if found.first_sample is some(sample) {
-      fewest = fewest_areas(puzzle, allowed, areas.count(sample.squares))
-      return Findings { report: report.too_many_areas(fewest, allowed), has_layout: false }
-    }
-  }
-
-  allowed = puzzle.limits.clues.most else return found
-  if fewest_clues(puzzle) is some(fewest) and fewest > allowed {
-    return Findings { report: report.too_few_clues(fewest, allowed), has_layout: false }
+  if asked is some(at) {
+    lean = within_memory(memory, () => Lean.of(puzzle, at, found.total))
+    found.report = report.with_lean(take found.report, lean)
   }
 
   found
+}
+
+// Names the limit that leaves no layout, if that's max-areas or clues. `first` only has a hint.
+fn explained(puzzle: Puzzle, take first: Findings, memory: Int) -> Findings {
+  proved require every layout: Layout { not layout.keeps_promises(puzzle) }
+  proved require not first.has_layout
+  claim if succeeds {
+    not result.has_layout and names_the_limit(result.report, puzzle)
+  }
+
+  // Neither limit is ever blamed wrongly, or with a wrong number.
+  claim before report.too_many_areas(fewest, most) {
+    puzzle.limits.max_areas == most and fewest > most and is_fewest(puzzle, fewest)
+  }
+
+  claim before report.too_few_clues(fewest, most) {
+    puzzle.limits.clues.most == most and fewest > most and needs_clues(puzzle, fewest)
+  }
+
+  var hint = first
+  if puzzle.limits.max_areas is some(allowed) {
+    hint = within_memory(memory, () => sweep(puzzle.with_max_areas(none), 1)) catch _ {
+      // Finding the fewest clue squares would take an even larger sweep.
+      fail OutOfMemory { fallback: if puzzle.limits.clues.most is none { none } else { hint } }
+    }
+
+    if hint.first_sample is some(sample) {
+      return within_memory(memory, () => blame_areas(puzzle, allowed, sample))
+    }
+  }
+
+  allowed = puzzle.limits.clues.most else return hint
+  needed = within_memory(memory, () => fewest_clues(puzzle)) catch _ {
+    fail OutOfMemory { fallback: hint }
+  }
+
+  if needed is some(fewest) and fewest > allowed {
+    return Findings { report: report.too_few_clues(fewest, allowed), has_layout: false }
+  }
+
+  hint
+}
+
+// A wide grid can need more memory than any machine has, and its size alone doesn't tell.
+fn within_memory<R: Copy + Owned>(memory: Int, work: concurrent fn() -> R) -> R {
+  tasks.isolated(limits: tasks.Limits { memory }, work) catch tasks.StopReport(stop) {
+    if stop.reason is not :memory { panic("the sweep was stopped: {stop}") }
+    fail OutOfMemory {}
+  }
 }
 
 fn sweep(puzzle: Puzzle, sample_count: Size) -> Findings {
@@ -140,6 +184,17 @@ fn sweep(puzzle: Puzzle, sample_count: Size) -> Findings {
     total: census.total(),
     first_sample: offered.first(),
   }
+}
+
+// The sample keeps every limit but max-areas, which no layout does.
+fn blame_areas(puzzle: Puzzle, allowed: Size, sample: Layout) -> Findings {
+  proved require puzzle.limits.max_areas == allowed and not is_enough(puzzle, allowed)
+  proved require sample.keeps_promises(puzzle.with_max_areas(none))
+  claim not result.has_layout and names_the_limit(result.report, puzzle)
+
+  fewest = fewest_areas(puzzle, allowed, areas.count(sample.squares))
+  prove sample.keeps_promises(puzzle.with_any_clues_and_areas())
+  Findings { report: report.too_many_areas(fewest, allowed), has_layout: false }
 }
 
 // Returns the lowest max-areas that leaves a layout, given one that doesn't and one that does.

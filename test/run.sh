@@ -78,6 +78,23 @@ expect_exit 4 "$PROGRAM" parted --memory 10
 expect_exit 1 "$PROGRAM" parted
 expect_text out 'at least 3 separate areas'
 
+# If the fewest clue squares can't be found within the limit, the report of 0 has a hint instead.
+{ echo 'clues ..15'; cat medium; } > few_clues
+expect_exit 1 "$PROGRAM" few_clues
+expect_cause 'A layout needs at least 25 clue squares, and clues allows at most 15.'
+expect_exit 1 "$PROGRAM" few_clues --memory 10
+expect_cause \
+  'Every attempt has broken a rule or a limit by the end of row 9. Look first near column 2.'
+expect_exit 1 env STET_MEMORY=24M "$PROGRAM" few_clues
+expect_text out 'Every attempt has broken a rule or a limit by the end of row'
+
+# So it has if even the sweep without max-areas is too large.
+{ echo 'clues ..26'; cat parted; } > parted_few_clues
+expect_exit 1 "$PROGRAM" parted_few_clues
+expect_cause 'A layout needs at least 27 clue squares, and clues allows at most 26.'
+expect_exit 1 "$PROGRAM" parted_few_clues --memory 5
+expect_text out 'Every attempt has broken a rule or a limit by the end of row 2.'
+
 # The limit covers a run with --square, whose two sweeps don't need their memory at once. A mistake
 # in the square is found before either of them.
 expect_exit 4 "$PROGRAM" medium --square 13,5 --memory 20
