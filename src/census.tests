@@ -1,3 +1,4 @@
+import random
 import ./helpers { line_of, puzzle_of }
 import ./model { Case, Fixed, Found }
 
@@ -32,6 +33,28 @@ test "the totals and the agreed squares are the model's" (seed: Int) {
 test "they're the model's under a limit on areas" (seed: Int) {
   case = model.random_case_with_areas(seed)
   expect census_of(case.file()) == expected_census(case.layouts())
+}
+
+test "swapping rows and columns, or adding picture all round, changes neither" (seed: Int) {
+  var rng = random.new(seed)
+  case = if each(false, true) {
+    model.random_case_with_areas(seed)
+  } else {
+    model.random_case(seed)
+  }
+
+  (top, left) = (rng.below(9), rng.below(9))
+  plain = census_of(case.file())
+  swapped = census_of(case.swapped().file())
+  framed = census_of(case.framed(top, left, rng.below(9), rng.below(9)).file())
+  for other in [swapped, framed] {
+    expect other.by_clues == plain.by_clues and other.agreed.size == plain.agreed.size
+  }
+
+  for at, square in plain.agreed {
+    expect swapped.agreed.get(Position { row: at.column, column: at.row }) == square
+    expect framed.agreed.get(Position { row: at.row + top, column: at.column + left }) == square
+  }
 }
 
 test "they're the model's under every combination of limits" {

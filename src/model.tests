@@ -55,6 +55,25 @@ pub fn Case.file(self) -> Text {
   lines.join("\n")
 }
 
+pub fn Case.swapped(self) -> Case {
+  marks = List.filled_by(@marks[0].size, x => @marks.map(row => "{Char(row[x])}").join(""))
+  answers = @answers.map(answer => {
+    Fixed { ..answer, first: (answer.first.1, answer.first.0), is_down: not answer.is_down }
+  })
+
+  Case { ..self, marks, answers }
+}
+
+// Adds so many lines of picture on each side.
+pub fn Case.framed(self, top: Size, left: Size, bottom: Size, right: Size) -> Case {
+  middle = @marks.map(row => "#".repeat(left) + row + "#".repeat(right))
+  picture = "#".repeat(middle[0].size)
+  marks = List.filled(top, picture) + middle + List.filled(bottom, picture)
+  answers =
+    @answers.map(answer => Fixed { ..answer, first: (answer.first.0 + top, answer.first.1 + left) })
+  Case { ..self, marks, answers }
+}
+
 fn limit_text(limit: Int) -> Text {
   if limit == 99 { "" } else { "{limit}" }
 }
