@@ -21,6 +21,8 @@ None.
 10. Asking about a square changes nothing else in the report.
 11. Only a forced square is ever given as 100%.
 12. A cause that the report gives for having no layout is true, and so are its numbers.
+13. Swapping a puzzle's rows and columns, or adding picture around it, never changes its totals or
+    which squares are forced.
 
 ## Other rules
 - `--square` names what the square is in most layouts, or the clue square in a tie. That goes by the
@@ -49,7 +51,7 @@ None.
 - Only open squares are marked forced. An answer's letters, and the clue squares at both of its ends,
   are shown as fixed.
 - With no layout, nothing is forced. The report has a line on the cause, or on where to look. That
-  names a row by whose end every attempt has failed, or a column if the grid is wider than it's tall.
+  names a row by whose end every attempt has failed, or a column if the sweep goes by columns.
 - A fixed answer that doesn't fit, has no room for its clue, or clashes with a mark or another answer
   is a mistake in the puzzle. One whose length isn't allowed just leaves no layout, and is named
   ahead of any other cause.

@@ -1,8 +1,8 @@
 // The order in which the sweep visits the squares.
 //
-// The sweep's cost grows steeply with the length of a row, and the rules treat across and down
-// alike. So a grid that's wider than it's tall is swept on its side, and in the sweep's modules
-// "row", "column", "across" and "down" are as the sweep sees them.
+// The sweep's cost grows steeply with the number of columns that have open squares, and the rules
+// treat across and down alike. So a grid is swept on its side if that's cheaper, and in the sweep's
+// modules "row", "column", "across" and "down" are as the sweep sees them.
 import ./grid { Direction, Grid, Position, Square }
 import ./puzzle { Mark, Puzzle, allows }
 
@@ -18,8 +18,48 @@ pub data Stop {
   stops_left: Size,  // This many stops come after this one.
 } where choices is [_] or (choices is [first, second] and first != second)
 
-// Whether the sweep goes through the puzzle's own rows in turn, and not its columns.
-pub fn goes_by_rows(puzzle: Puzzle) -> Bool { puzzle.marks.width <= puzzle.marks.height() }
+// Whether the sweep goes through the puzzle's own rows in turn, and not its columns. It takes the
+// shorter lines, unless the longer ones are clearly cheaper.
+pub fn goes_by_rows(puzzle: Puzzle) -> Bool {
+  marks = puzzle.marks
+  by_rows = rough_cost(marks.rows)
+  by_columns = rough_cost(List.filled_by(marks.width, column => marks.column(column)))
+  if marks.width <= marks.height() {
+    not is_clearly_less(by_columns, by_rows)
+  } else {
+    is_clearly_less(by_rows, by_columns)
+  }
+}
+
+// Estimates the most frontiers that a sweep of these rows has at once. A column's run of letters
+// may begin after its last fixed clue square or picture, or after any open square since then.
+fn rough_cost(rows: [List<Mark>]) -> F64 {
+  var beginnings = List.filled(rows.first()?.size else 0, 1.0), most = 1.0
+  for row in rows {
+    var frontiers = 1.0
+    for column, mark in row {
+      match mark {
+        :open => beginnings[column] += 1.0
+        :clue | :picture => beginnings[column] = 1.0
+        :letter => {}
+      }
+
+      frontiers *= beginnings[column]
+    }
+
+    most = max(most, frontiers)
+  }
+
+  most
+}
+
+// A smaller ratio than this is within the estimate's error.
+const clear_ratio = 3.0
+
+// A sweep that costs no more than this is over at once.
+const trivial_cost = 10_000.0
+
+fn is_clearly_less(cost: F64, other: F64) -> Bool { max(clear_ratio * cost, trivial_cost) < other }
 
 // The route includes a square beyond the end of each row and column. Those count as picture, so
 // they end the words that reach the edge.
@@ -32,8 +72,8 @@ pub fn plan(puzzle: Puzzle) -> List<Stop> {
   down: Direction = if is_upright { :down } else { :across }
   rooms_across = rooms(puzzle, across)
   rooms_down = rooms(puzzle, down)
-  rows = max(marks.width, marks.height()) + 1
-  columns = min(marks.width, marks.height()) + 1
+  rows = 1 + if is_upright { marks.height() } else { marks.width }
+  columns = 1 + if is_upright { marks.width } else { marks.height() }
 
   var stops = List<Stop>()
   for row in 0..rows {

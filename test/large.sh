@@ -28,7 +28,7 @@ for puzzle in "$tests"/../examples/*.txt "$tests"/large/*.txt; do
   diff -u "$tests/large/$(basename "$puzzle" .txt).expected" gist
 done
 
-# A square grid and its mirror image in the diagonal are swept differently, and have to agree.
+# A square grid and its mirror image in the diagonal have to agree.
 { echo 'length 2..6'; echo 'max-singles 12'; rows 3 '#####....'; rows 6 .........; } > wide_picture
 { echo 'length 2..6'; echo 'max-singles 12'; rows 5 '###......'; rows 4 .........; } > tall_picture
 "$PROGRAM" wide_picture > mirrored

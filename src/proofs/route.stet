@@ -1,9 +1,15 @@
 // What makes a list of stops a puzzle's route.
 part of route
 
-// The direction, in the puzzle's own grid, in which the sweep's rows run.
+// The direction, in the puzzle's own grid, in which the sweep's rows run. The proofs hold for
+// either.
 pub spec fn heading(puzzle: Puzzle) -> Direction {
-  if puzzle.marks.width <= puzzle.marks.rows.size { :across } else { :down }
+  opaque
+  if goes_by_rows(puzzle) returns by_rows {
+    if by_rows { return :across }
+  }
+
+  :down
 }
 
 // The last row and the last column are the ones beyond the edge.
