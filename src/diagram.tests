@@ -5,7 +5,8 @@ import ./model { Case }
 
 fn diagram_of(case: Case) -> Diagram { Diagram(puzzle_of(case.file())) }
 
-fn Diagram.largest_layer(self) -> Int { @layers.map(layer => layer.nodes.size).max() else 0 }
+// Leaves out one node of each layer, which even a page with no open square has.
+fn Diagram.cost(self) -> Int { @layers.sum(layer => layer.nodes.size - 1) }
 
 test "an open strip costs about the same on any page, either way up" (seed: Int) {
   var rng = random.new(seed)
@@ -20,6 +21,6 @@ test "an open strip costs about the same on any page, either way up" (seed: Int)
   if rng.chance(0.5) { page = page.swapped() }
 
   (alone, on_page) = (diagram_of(strip), diagram_of(page))
-  expect on_page.largest_layer() <= 2 * alone.largest_layer()
+  expect on_page.cost() <= 2 * alone.cost()
   expect Census.of(on_page).total() == Census.of(alone).total()
 }

@@ -172,3 +172,8 @@ Clue squares      Layouts
 # picture  _ letter  ? clue square  [ ] forced  . undecided
 > clue across  v clue down  + both clues
 END
+
+# The strip alone needs about 40 MB, and a page that's eleven times as tall about twice that.
+{ echo 'length 2..8'; rows 40 $picture; rows 6 $open; rows 20 $picture; } > tall_page
+"$PROGRAM" tall_page --memory 100 > out
+grep -qx 'Legal layouts: 2,072,155,094' out
