@@ -2,12 +2,11 @@
 import big { Nat }
 import ./counters { Counters }
 import ./diagram { Diagram, Trail }
-import ./grid { Position, Square }
+import ./grid { Grid, Position, Square }
 import ./layout { Layout, all_agree, lists_legal_layouts }
 import ./outlook { Outlook, Point }
 import ./proofs/paths { Course, all_paths }
-import ./puzzle { Puzzle }
-import ./route
+import ./puzzle { Mark, Puzzle, marked_square }
 import ./spans { Span, SpanIndex }
 
 part proofs/tally, proofs/advance, proofs/census
@@ -60,7 +59,7 @@ pub spec fn is_fewest_clues(count: Int, puzzle: Puzzle) -> Bool {
 }
 
 pub fn Census.of(diagram: Diagram) -> Census {
-  claim result.is_right_for(diagram.course.puzzle) by { describes_layouts(result, diagram.course) }
+  claim result.is_right_for(diagram.course.puzzle)
 
   outlook = Outlook.toward(diagram, diagram.limits.clues)
   var tally = Tally.at_start(outlook), agreed = Map<Position, Square>()
@@ -68,14 +67,34 @@ pub fn Census.of(diagram: Diagram) -> Census {
     invariant tally.step == step and tally.is_right(outlook)
     invariant has_forced_before(agreed, diagram.course, step)
 
-    // No later stop overwrites this one's square.
-    proof route.visits_once(diagram.course.stops, diagram.course.puzzle)
+    // No later leg overwrites this one's square.
+    proof paths.legs_start_apart(diagram.course, step)
     if tally.advance(outlook) is [only] and only is not :picture {
       agreed[outlook.stop(step).position] = only
     }
   }
 
-  Census { by_clues: tally.subtotals(outlook), agreed }
+  by_clues = tally.subtotals(outlook)
+  spec forced = agreed
+  if not by_clues.is_empty() { add_marked(edit agreed, diagram.marks) }
+  census = Census { by_clues, agreed }
+  proof describes_layouts(census, forced, diagram.course)
+  census
+}
+
+// The layouts also agree on the marked squares, which the paths pass over.
+fn add_marked(edit agreed: Map<Position, Square>, marks: Grid<Mark>) {
+  claim has_marked_before(agreed, old agreed, marks, marks.rows.size, 0)
+
+  for row, line in marks.rows {
+    invariant has_marked_before(agreed, old agreed, marks, row, 0)
+
+    for column, mark in line {
+      invariant has_marked_before(agreed, old agreed, marks, row, column)
+
+      if marked_square(mark) is some(square) { agreed[Position { row, column }] = square }
+    }
+  }
 }
 
 pub fn Census.total(self) -> Nat {
@@ -107,7 +126,7 @@ fn Tally.at_start(outlook: Outlook) -> Tally {
   Tally { step: 0, paths: Counters.filled(index.slot_count(), 1), index }
 }
 
-// Moves past one stop, and returns the squares that the legal layouts have there.
+// Moves past one leg, and returns the squares that the legal layouts begin it with.
 fn Tally.advance(edit self, outlook: Outlook) -> List<Square> {
   proved require @is_right(outlook) and @step < outlook.step_count()
   claim @step == old @step + 1 and @is_right(outlook)

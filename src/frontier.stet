@@ -38,11 +38,33 @@ pub fn Frontier.new(stops: [Stop], limits: Limits) -> Frontier {
   }
 }
 
-// Returns the frontier after this square, and the singles that it reveals.
-pub fn Frontier.after(self, square: Square, stop: Stop, limits: Limits) -> (Frontier, u8)? {
-  var after = copy self
-  singles = try after.place(square, stop, limits)
-  (after, singles)
+// Returns the frontier after a leg that begins with this square, and the singles that it reveals.
+pub fn Frontier.after_leg(self, first: Square, leg: [Stop], limits: Limits) -> (Frontier, u8)? {
+  claim match @along(first, leg, leg.size, limits) {
+    some((end, total)) => result is some((after, singles)) and after == end and singles == total
+    none => result is none
+  }
+
+  var swept = copy self, singles: u8 = 0
+  for index, stop in leg {
+    invariant @along(first, leg, index, limits) is some((end, total))
+      and swept == end
+      and singles == total
+
+    proof stays_refused(self, first, leg, index + 1, limits)
+    square = if index == 0 { first } else { stop.choices[0] }
+    (after, revealed) = try swept.after(square, stop, limits)
+    swept = after
+    singles += revealed
+  }
+
+  (swept, singles)
+}
+
+// The same for one square.
+pub fn Frontier.after(take self, square: Square, stop: Stop, limits: Limits) -> (Frontier, u8)? {
+  singles = try @place(square, stop, limits)
+  (self, singles)
 }
 
 // Moves past one square, and returns how many letters that has shown to be singles. Returns none if

@@ -1,6 +1,6 @@
 // Works back from the end of a diagram, to find which paths can be finished within the limits.
 import ./bounds { Bounds }
-import ./diagram { Diagram, Layer, Trail, clues_in }
+import ./diagram { Diagram, Layer, Trail }
 import ./grid { Square }
 import ./proofs/paths
 import ./puzzle { Limits }
@@ -9,10 +9,10 @@ import ./spans { Span, SpanIndex }
 
 part proofs/outlook
 
-// Where a path is after `step` stops, and how many clue squares it has. The default is the start.
+// Where a path is after `step` legs, and how many clue squares it has. The default is the start.
 pub data Point { step: Int = 0, node: Int = 0, clues: Int = 0 }
 
-// One way to go on from a point. The square reveals `singles` singles, and at least `singles_ahead`
+// One way to go on from a point. The leg reveals `singles` singles, and at least `singles_ahead`
 // more will follow.
 pub data Move { square: Square, to: Point, singles: Int, singles_ahead: Int }
 
@@ -72,7 +72,12 @@ pub fn Outlook.move(self, from: Point, choice: Int) -> Move? {
   layer = @diagram.layers[from.step]
   link = try layer.link(from.node, choice)
   square = layer.stop.choices[choice]
-  to = Point { step: from.step + 1, node: link.target, clues: from.clues + clues_in(square) }
+  to = Point {
+    step: from.step + 1,
+    node: link.target,
+    clues: from.clues + layer.clues_with(square),
+  }
+
   singles_ahead = try @tables[to.step].get(to.node, to.clues)
   Move { square, to, singles: link.singles, singles_ahead }
 }
@@ -110,7 +115,7 @@ fn fewest_singles(layer: Layer, node: Int, clues: Int, next: Table, limits: Limi
   for choice, square in layer.stop.choices {
     link = layer.link(node, choice) else continue
     singles: Singles =
-      link.singles + (next.get(link.target, clues + clues_in(square)) else continue)
+      link.singles + (next.get(link.target, clues + layer.clues_with(square)) else continue)
     if limits.allows_singles(so_far + singles) { fewest = min(fewest, singles) }
   }
 
@@ -128,7 +133,7 @@ fn promising_clues(layer: Layer, node: Int, next: Table) -> Span {
   var clues = Span {}
   for choice, square in layer.stop.choices {
     link = layer.link(node, choice) else continue
-    clues = clues.joined(next.index.span(link.target).shifted(-clues_in(square)))
+    clues = clues.joined(next.index.span(link.target).shifted(-layer.clues_with(square)))
   }
 
   clues

@@ -11,6 +11,13 @@ pub table Mark | symbol: Char {
   letter       | '_'
 }
 
+// The clue square or letter that a mark asks for, if it asks for one.
+pub table marked_square(mark: Mark) -> Square? {
+  :clue   => :clue
+  :letter => :letter
+  else    => none
+}
+
 pub table allows(mark: Mark, square: Square) -> Bool {
   :picture         | :picture => true
   :open or :clue   | :clue    => true

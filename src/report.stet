@@ -73,7 +73,7 @@ pub fn wrong_length(answer: Answer) -> Text {
 }
 
 fn why_none(puzzle: Puzzle, diagram: Diagram) -> Text {
-  stuck = diagram.stuck_at()
+  stuck = diagram.stuck_at
     else return "The words can be laid out, but not within the limits on clue squares and singles."
 
   // A stop beyond the edge stands for the last square of its line.

@@ -98,6 +98,23 @@ pub fn plan(puzzle: Puzzle) -> List<Stop> {
   stops
 }
 
+// A stop reveals up to two singles, and a leg's have to fit in a byte, which keeps links small.
+const longest_leg = 127
+
+// A leg is a stop, and those directly after it in its row that leave no choice. The sweep takes a
+// leg in one step, so that the picture and the fixed squares cost little. This returns the stop at
+// which each leg starts, and then the number of stops.
+pub fn leg_starts(stops: [Stop]) -> List<Size> {
+  claim are_leg_starts(result, stops)
+
+  var starts = List<Size>()
+  for step, stop in stops {
+    if step == 0 or stop.column % longest_leg == 0 or stop.choices.size > 1 { starts.push(step) }
+  }
+
+  starts + [stops.size]
+}
+
 // Returns, for each square, how many squares in a row after it may hold letters.
 fn rooms(puzzle: Puzzle, direction: Direction) -> Grid<Size> {
   claim are_rooms_from(result, puzzle, direction, 0, 0)

@@ -21,3 +21,10 @@ test "the sweep goes along a strip, unless there are several and it's cheaper to
   two = Case { marks: strip + picture + strip }.framed(9, 0, 0, 0)
   expect goes_by_rows_on(two) and not goes_by_rows_on(two.swapped())
 }
+
+test "a leg starts at each open square and each row, and is never too long for its singles" {
+  expect leg_starts(plan(puzzle_of("#.?|___|..#"))) == [0, 1, 4, 8, 9, 12, 16]
+
+  starts = leg_starts(plan(puzzle_of("{"#".repeat(130)}|".repeat(130))))
+  expect starts[..4] == [0, 127, 131, 258]
+}

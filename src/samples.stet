@@ -6,7 +6,7 @@ import ./diagram { Diagram }
 import ./grid { Square }
 import ./layout { Layout }
 import ./outlook { Outlook, Point }
-import ./puzzle { Puzzle }
+import ./puzzle { Puzzle, marked_square }
 
 // A way to go on from a point: `square` leads to `to`, with `singles` singles so far. The best
 // layout that goes this way has `best` in all.
@@ -43,7 +43,10 @@ pub fn best_layouts(puzzle: Puzzle, diagram: Diagram, census: Census, count: Siz
 fn checked_layout(puzzle: Puzzle, diagram: Diagram, path: [Square]) -> Layout {
   claim result.keeps_promises(puzzle)
 
-  var layout = Layout { squares: puzzle.marks.map_positions(_ => Square.picture) }
+  var layout = Layout {
+    squares: puzzle.marks.map_positions(at => marked_square(puzzle.mark(at)) else Square.picture),
+  }
+
   for step, square in path {
     if square is not :picture {
       layout.squares.set(diagram.layers[step].stop.position, square)

@@ -1,4 +1,4 @@
-// The proof that a tally that counts each kept path once still does after the next stop.
+// The proof that a tally that counts each kept path once still does after the next leg.
 part of census
 
 // The trail that a tally has for the path. It's none if the outlook doesn't keep the path.
@@ -243,7 +243,7 @@ proof fn finds_forced(tally: Tally, outlook: Outlook, survey: Survey) {
     (survey.squares == [square] and square != :picture) == course.forces(tally.step, square)
   }
 
-  prove every path in all_paths(course.stops.size) {
+  prove every path in all_paths(course.leg_count()) {
     if course.accepts(path) { survey.squares.has(path[tally.step]) }
   } by {
     finds_square(tally, outlook, survey, path)

@@ -9,6 +9,22 @@ spec fn has_forced_before(agreed: Map<Position, Square>, course: Course, step: I
   }
 }
 
+// Whether `agreed` is `forced`, with the marked squares before this one added.
+spec fn has_marked_before(
+  agreed: Map<Position, Square>,
+  forced: Map<Position, Square>,
+  marks: Grid<Mark>,
+  row: Int,
+  column: Int,
+) -> Bool {
+  every at: Position {
+    agreed.get(at) == match marked_square(marks.get(at) else :picture) {
+      some(square) if (at.row, at.column) < (row, column) => some(square)
+      else => forced.get(at)
+    }
+  }
+}
+
 spec fn Tally.sum_below(self, point: Int, end: Int) -> Int {
   range_list(0, end).sum(singles => @count(Cell { point, singles }))
 }
@@ -29,7 +45,7 @@ proof fn counts_at_point(tally: Tally, outlook: Outlook, point: Int, end: Int) {
 
 // The number of accepted paths that have fewer clue squares than `end`.
 spec fn accepted_below(course: Course, end: Int) -> Int {
-  all_paths(course.stops.size)
+  all_paths(course.leg_count())
     .count(path => course.accepts(path) and course.sweep(path) is some(swept) and swept.clues < end)
 }
 
@@ -67,13 +83,13 @@ proof fn accepts_within(tally: Tally, outlook: Outlook, span: Span) {
     and accepted_below(course, span.end) == course.layouts().size
 
   ends_with_accepted_paths(tally, outlook)
-  prove every path in all_paths(course.stops.size) {
+  prove every path in all_paths(course.leg_count()) {
     if course.accepts(path) {
       course.sweep(path) is some(swept) and span.start <= swept.clues < span.end
     }
   }
 
-  prove course.layouts().size == all_paths(course.stops.size).count(path => course.accepts(path))
+  prove course.layouts().size == all_paths(course.leg_count()).count(path => course.accepts(path))
 }
 
 proof fn counts_subtotal(tally: Tally, outlook: Outlook, clues: Int, point: Int, end: Int) {
@@ -101,9 +117,18 @@ proof fn accepts_one_more(course: Course, clues: Int) {
   claim accepted_below(course, clues + 1) == accepted_below(course, clues) + course.count(clues)
 }
 
-proof fn describes_layouts(census: Census, course: Course) {
-  require course.is_valid(), has_forced_before(census.agreed, course, course.stops.size)
+proof fn describes_layouts(census: Census, forced: Map<Position, Square>, course: Course) {
+  spec marks = course.puzzle.marks
+
+  require course.is_valid(), has_forced_before(forced, course, course.leg_count())
+  require if census.by_clues.is_empty() {
+    identical(census.agreed, forced)
+  } else {
+    has_marked_before(census.agreed, forced, marks, marks.rows.size, 0)
+  }
+
   require are_subtotals(census.by_clues, course, course.layouts().size)
+
   claim census.is_right_for(course.puzzle)
 
   paths.lists_each_layout_once(course)
@@ -114,6 +139,7 @@ proof fn describes_layouts(census: Census, course: Course) {
     paths.counts_layouts(course, subtotal.clues)
   }
 
+  prove census.by_clues.is_empty() == (course.layouts().size == 0)
   prove every at: Position {
     every square: Square {
       (census.agreed.get(at) == square) == all_agree(course.layouts(), at, square)

@@ -26,24 +26,18 @@ spec fn is_right_link(
   before: Frontier,
   reach: Reach,
   square: Square,
-  stop: Stop,
+  clues: Int,
+  leg: [Stop],
   limits: Limits,
   next: Map<Frontier, Reach>,
 ) -> Bool {
-  if before.after(square, stop, limits) returns some((after, singles)) {
-    made = link else return not is_under(
-      limits,
-      reach.clues.start + clues_in(square),
-      reach.fewest_singles + singles,
-    )
-
-    return made.singles == singles
-      and next.entry_list().get(made.target) is some(target)
-      and target.key == after
-      and target.value.covers(reach, clues_in(square), singles)
-  }
-
-  link is none
+  (after, singles) = before.along(square, leg, leg.size, limits) else return link is none
+  made =
+    link else return not is_under(limits, reach.clues.start + clues, reach.fewest_singles + singles)
+  made.singles == singles
+    and next.entry_list().get(made.target) is some(target)
+    and target.key == after
+    and target.value.covers(reach, clues, singles)
 }
 
 pub spec fn Layer.link_at(self, node: Int, choice: Int) -> Link? {
@@ -58,6 +52,7 @@ spec fn Layer.is_linked_before(
   self,
   end_node: Int,
   end_choice: Int,
+  leg: [Stop],
   nodes: Map<Frontier, Reach>,
   next: Map<Frontier, Reach>,
   limits: Limits,
@@ -66,7 +61,8 @@ spec fn Layer.is_linked_before(
     and every node, entry in nodes.entry_list() {
       every choice, square in @stop.choices {
         if (node, choice) < (end_node, end_choice) {
-          is_right_link(@link_at(node, choice), entry.key, entry.value, square, @stop, limits, next)
+          (link, clues) = (@link_at(node, choice), @clues_with(square))
+          is_right_link(link, entry.key, entry.value, square, clues, leg, limits, next)
         }
       }
     }
@@ -79,10 +75,18 @@ spec fn are_linked(layers: [Layer], frontiers: [Map<Frontier, Reach>], course: C
     and first.key == course.start
     and first.value == Reach { clues: Span { end: 1 }, fewest_singles: 0 }
     and every step, layer in layers {
-      nodes = frontiers[step]
-      course.stops.get(step) == layer.stop
+      (nodes, leg) = (frontiers[step], course.leg(step))
+      leg.first() == layer.stop
+        and layer.fixed_clues == route.fixed_clues(leg, leg.size)
         and layer.nodes == nodes.entry_list().map(entry => entry.value)
-        and layer.is_linked_before(nodes.size, 0, nodes, frontiers[step + 1], course.puzzle.limits)
+        and layer.is_linked_before(
+          nodes.size,
+          0,
+          leg,
+          nodes,
+          frontiers[step + 1],
+          course.puzzle.limits,
+        )
     }
 }
 
@@ -95,7 +99,7 @@ pub spec data Trail { node: Int = 0, clues: Int = 0, singles: Int = 0 }
 
 pub spec fn Layer.follow(self, from: Trail, choice: Int) -> Trail? {
   link = try @link_at(from.node, choice)
-  clues = from.clues + clues_in(@stop.choices[choice])
+  clues = from.clues + @clues_with(@stop.choices[choice])
   Trail { node: link.target, clues, singles: from.singles + link.singles }
 }
 

@@ -114,6 +114,37 @@ pub spec fn Frontier.has_pieces_after(self, before: Frontier, square: Square, st
   @pieces is some(tracked) and tracked.follows(earlier, square, stop)
 }
 
+// The frontier after a leg's stops before `end`, and the singles that they reveal.
+pub spec fn Frontier.along(
+  self,
+  first: Square,
+  leg: [Stop],
+  end: Int,
+  limits: Limits,
+) -> (Frontier, Int)? {
+  decreases end
+  claim if result is some((_, singles)) { singles >= 0 }
+
+  if end <= 0 { return (self, 0) }
+  (before, singles) = try @along(first, leg, end - 1, limits)
+  stop = try leg.get(end - 1)
+  square = if end == 1 { first } else { stop.choices[0] }
+  if before.after(square, stop, limits) returns some((after, revealed)) {
+    return (after, singles + revealed)
+  }
+
+  none
+}
+
+proof fn stays_refused(before: Frontier, first: Square, leg: [Stop], end: Int, limits: Limits) {
+  decreases leg.size - end
+  claim if end <= leg.size and before.along(first, leg, end, limits) is none {
+    before.along(first, leg, leg.size, limits) is none
+  }
+
+  if end < leg.size { stays_refused(before, first, leg, end + 1, limits) }
+}
+
 spec fn View.has_size(self) -> Bool {
   @layout.squares.width == @puzzle.marks.width
     and @layout.squares.rows.size == @puzzle.marks.rows.size

@@ -31,11 +31,19 @@ proof fn extended_count(paths: [List<Square>], square: Square, start: [Square], 
     == if square == last { paths.count_of(start) } else { 0 }
 }
 
+// The square at this stop: the path's if a leg starts there, and otherwise the only choice.
+spec fn Course.square_at(self, path: [Square], at: Int) -> Square {
+  opaque
+  stop = @stops.get(at) else return :picture
+  step = @leg_starts.find_where(start => start == at) else return stop.choices[0]
+  path.get(step) else :picture
+}
+
 pub spec fn Course.layout_of(self, path: [Square]) -> Layout {
   Layout {
     squares: @puzzle.marks.tabulated((y, x) => {
       (row, column) = if heading(@puzzle) == :across { (y, x) } else { (x, y) }
-      path.get(route.step_at(@puzzle, row, column)) else Square.picture
+      @square_at(path, route.step_at(@puzzle, row, column))
     }),
   }
 }
@@ -46,10 +54,39 @@ pub spec fn Course.layouts_among(self, paths: [List<Square>]) -> [Layout] {
 
 proof fn keeps_to_choices(course: Course, path: [Square]) {
   require course.sweep(path) is not none
-  claim path.size <= course.stops.size
-    and every step, square in path { course.stops[step].choices.has(square) }
+  claim every step, square in path {
+    course.leg(step).first() is some(stop) and stop.choices.has(square)
+  }
 
   if path.size > 0 { keeps_to_choices(course, path[..path.size - 1]) }
+}
+
+proof fn square_at_start(course: Course, path: [Square], step: Int) {
+  require course.is_valid(), 0 <= step < path.size <= course.leg_count()
+  claim course.square_at(path, course.leg_starts[step]) == path[step]
+
+  has_leg(course, step)
+  unfold course.is_valid()
+  unfold course.square_at(path, course.leg_starts[step])
+}
+
+proof fn square_is_a_choice(course: Course, path: [Square], at: Int) {
+  require course.is_valid(), course.accepts(path), 0 <= at < course.stops.size
+  claim course.stops[at].choices.has(course.square_at(path, at))
+
+  unfold course.is_valid()
+  unfold course.square_at(path, at)
+  keeps_to_choices(course, path)
+  if course.leg_starts.find_where(start => start == at) is some(step) { has_leg(course, step) }
+}
+
+proof fn square_of_layout(course: Course, layout: Layout, at: Int) {
+  require course.is_valid(), layout.keeps_marks(course.puzzle), 0 <= at < course.stops.size
+  claim course.square_at(course.path_of(layout), at) == course.squares_of(layout)[at]
+
+  unfold course.is_valid()
+  unfold course.square_at(course.path_of(layout), at)
+  has_choice(course, layout, at)
 }
 
 proof fn square_of_path(course: Course, path: [Square], row: Int, column: Int) {
@@ -57,7 +94,7 @@ proof fn square_of_path(course: Course, path: [Square], row: Int, column: Int) {
   require 0 <= row <= last_row(course.puzzle), 0 <= column <= last_column(course.puzzle)
 
   spec is_inside = row < last_row(course.puzzle) and column < last_column(course.puzzle)
-  spec square = path.get(route.step_at(course.puzzle, row, column)) else :picture
+  spec square = course.square_at(path, route.step_at(course.puzzle, row, column))
   claim course.layout_of(path).square(heading(course.puzzle), row, column)
     == if is_inside { square } else { :picture }
 }
@@ -70,7 +107,6 @@ pub proof fn path_has_layout(course: Course, path: [Square]) {
   claim course.sweep(path)?.clues == layout.clue_total()
 
   unfold course.is_valid()
-  keeps_to_choices(course, path)
   prove every row in 0..last_row(course.puzzle) {
     every column in 0..last_column(course.puzzle) {
       allows(
@@ -81,11 +117,20 @@ pub proof fn path_has_layout(course: Course, path: [Square]) {
   } by {
     route.visits(course.stops, course.puzzle, row, column)
     square_of_path(course, path, row, column)
+    square_is_a_choice(course, path, route.step_at(course.puzzle, row, column))
   }
 
   prove layout.keeps_marks(course.puzzle)
-  prove every step, stop in course.stops { course.path_of(layout)[step] == path[step] } by {
+  prove every at, stop in course.stops {
+    course.squares_of(layout)[at] == course.square_at(path, at)
+  } by {
     square_of_path(course, path, stop.row(course.puzzle), stop.column)
+    square_is_a_choice(course, path, at)
+  }
+
+  prove every step, square in path { course.path_of(layout)[step] == square } by {
+    has_leg(course, step)
+    square_at_start(course, path, step)
   }
 
   prove course.path_of(layout) == path
@@ -103,6 +148,7 @@ pub proof fn layout_has_path(course: Course, layout: Layout) {
   } by {
     (row, column) = if heading(course.puzzle) == :across { (y, x) } else { (x, y) }
     route.visits(course.stops, course.puzzle, row, column)
+    square_of_layout(course, layout, route.step_at(course.puzzle, row, column))
   }
 }
 
@@ -121,11 +167,11 @@ proof fn counts_layout(course: Course, paths: [List<Square>], layout: Layout) {
   }
 }
 
-pub spec fn Course.layouts(self) -> [Layout] { @layouts_among(all_paths(@stops.size)) }
+pub spec fn Course.layouts(self) -> [Layout] { @layouts_among(all_paths(@leg_count())) }
 
 // The number of accepted paths that have this many clue squares.
 pub spec fn Course.count(self, clues: Int) -> Int {
-  all_paths(@stops.size).count(path => @accepts(path) and @sweep(path)?.clues == clues)
+  all_paths(@leg_count()).count(path => @accepts(path) and @sweep(path)?.clues == clues)
 }
 
 pub proof fn lists_each_layout_once(course: Course) {
@@ -135,7 +181,7 @@ pub proof fn lists_each_layout_once(course: Course) {
   prove every layout: Layout {
     course.layouts().count_of(layout) == Int(layout.keeps_promises(course.puzzle))
   } by {
-    counts_layout(course, all_paths(course.stops.size), layout)
+    counts_layout(course, all_paths(course.leg_count()), layout)
     is_listed_once(course.path_of(layout))
   }
 }
@@ -144,7 +190,7 @@ pub proof fn counts_layouts(course: Course, clues: Int) {
   require course.is_valid()
   claim course.count(clues) == course.layouts().count(layout => layout.clue_total() == clues)
 
-  prove every path in all_paths(course.stops.size) {
+  prove every path in all_paths(course.leg_count()) {
     if course.accepts(path) {
       course.sweep(path)?.clues == course.layout_of(path).clue_total()
     }
@@ -155,7 +201,7 @@ pub proof fn counts_layouts(course: Course, clues: Int) {
 
 // Whether some accepted path has this square at this step.
 pub spec fn Course.may_have(self, step: Int, square: Square) -> Bool {
-  any path in all_paths(@stops.size) { @accepts(path) and path.get(step) == square }
+  any path in all_paths(@leg_count()) { @accepts(path) and path.get(step) == square }
 }
 
 pub spec fn Course.forces(self, step: Int, square: Square) -> Bool {
@@ -163,18 +209,19 @@ pub spec fn Course.forces(self, step: Int, square: Square) -> Bool {
 }
 
 pub spec fn Course.forces_before(self, end: Int, at: Position, square: Square) -> Bool {
-  any step, stop in @stops { step < end and stop.position == at and @forces(step, square) }
+  any step in 0..end { @position(step) == at and @forces(step, square) }
 }
 
 proof fn layouts_may_have(course: Course, step: Int, square: Square) {
-  require course.is_valid(), 0 <= step < course.stops.size
+  require course.is_valid(), 0 <= step < course.leg_count()
 
-  spec at = course.stops[step].position
+  spec at = course.position(step)
   claim course.may_have(step, square)
     == any layout in course.layouts() { (layout.squares.get(at) else :picture) == square }
 
   unfold course.is_valid()
-  prove every path in all_paths(course.stops.size) {
+  has_leg(course, step)
+  prove every path in all_paths(course.leg_count()) {
     if course.accepts(path) {
       path[step] == (course.layout_of(path).squares.get(at) else :picture)
     }
@@ -184,38 +231,38 @@ proof fn layouts_may_have(course: Course, step: Int, square: Square) {
 }
 
 proof fn forces_at_stop(course: Course, step: Int, square: Square) {
-  require course.is_valid(), 0 <= step < course.stops.size
-  claim course.forces(step, square)
-    == all_agree(course.layouts(), course.stops[step].position, square)
+  require course.is_valid(), 0 <= step < course.leg_count()
+  claim course.forces(step, square) == all_agree(course.layouts(), course.position(step), square)
 
   // The paths and the layouts have the same squares to choose from here.
   prove every other: Square {
     course.may_have(step, other) == any layout in course.layouts() {
-      (layout.squares.get(course.stops[step].position) else :picture) == other
+      (layout.squares.get(course.position(step)) else :picture) == other
     }
   } by {
     layouts_may_have(course, step, other)
   }
 }
 
+// A marked square needn't start a leg, but every layout has it.
 pub proof fn forces_what_layouts_agree_on(course: Course, at: Position, square: Square) {
   require course.is_valid()
-  claim course.forces_before(course.stops.size, at, square)
-    == all_agree(course.layouts(), at, square)
+  claim all_agree(course.layouts(), at, square) == match marked_square(course.puzzle.mark(at)) {
+    some(marked) if course.layouts().size > 0 => square == marked
+    else => course.forces_before(course.leg_count(), at, square)
+  }
 
-  prove every step, stop in course.stops {
-    course.forces(step, square) == all_agree(course.layouts(), stop.position, square)
+  prove every step in 0..course.leg_count() {
+    course.forces(step, square) == all_agree(course.layouts(), course.position(step), square)
   } by {
     forces_at_stop(course, step, square)
   }
 
-  if all_agree(course.layouts(), at, square) {
-    (row, column) = if heading(course.puzzle) == :across {
-      (at.row, at.column)
-    } else {
-      (at.column, at.row)
-    }
-
-    route.visits(course.stops, course.puzzle, row, column)
+  lists_each_layout_once(course)
+  prove every layout in course.layouts() { layout.keeps_marks(course.puzzle) }
+  prove every layout in course.layouts() {
+    allows(course.puzzle.mark(at), layout.squares.get(at) else :picture)
   }
+
+  if course.puzzle.mark(at) == :open { starts_a_leg(course, at) }
 }

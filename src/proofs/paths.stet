@@ -1,32 +1,34 @@
-// A path is a square for each of a route's first stops. This relates paths to layouts, so that the
-// proofs about the diagram and the census only have to deal with paths.
+// A path is the first square of each of a route's first legs. This relates paths to layouts, so
+// that the proofs about the diagram and the census only have to deal with paths.
 import ../frontier { Frontier, View }
 import ../grid { Direction, Grid, Position, Square }
 import ../layout { Layout, all_agree, lists_legal_layouts }
 import ../pieces
-import ../puzzle { Answer, Puzzle, allows }
+import ../puzzle { Answer, Limits, Puzzle, allows, marked_square }
 import ../route { Stop, heading, last_column, last_row }
 import ./trace { Trace }
 
-part listing
+part legs, listing
 
 // A puzzle, its route, and the frontier before the first stop.
-pub spec data Course { puzzle: Puzzle, stops: List<Stop>, start: Frontier }
+pub spec data Course { puzzle: Puzzle, stops: List<Stop>, leg_starts: List<Size>, start: Frontier }
 
 pub spec fn Course.is_valid(self) -> Bool {
   opaque
-  route.is_route(@stops, @puzzle) and @start.is_blank(last_column(@puzzle) + 1, @puzzle.limits)
+  route.is_route(@stops, @puzzle)
+    and route.are_leg_starts(@leg_starts, @stops)
+    and @start.is_blank(last_column(@puzzle) + 1, @puzzle.limits)
 }
 
 pub spec data Progress { frontier: Frontier, clues: Int = 0, singles: Int = 0 }
 
-// Takes one frontier along the path. It's none if a square is refused.
-pub spec fn Course.sweep(self, path: [Square]) -> Progress? {
+// Takes one frontier past a square for each of the first stops. It's none if one is refused.
+spec fn Course.sweep_stops(self, squares: [Square]) -> Progress? {
   claim if result is some(swept) { swept.clues >= 0 and swept.singles >= 0 }
 
-  square = path.last() else return Progress { frontier: @start }
-  before = try @sweep(path[..path.size - 1])
-  stop = try @stops.get(path.size - 1)
+  square = squares.last() else return Progress { frontier: @start }
+  before = try @sweep_stops(squares[..squares.size - 1])
+  stop = try @stops.get(squares.size - 1)
   if not stop.choices.has(square) { return none }
 
   if before.frontier.after(square, stop, @puzzle.limits) returns some((after, singles)) {
@@ -37,15 +39,7 @@ pub spec fn Course.sweep(self, path: [Square]) -> Progress? {
   none
 }
 
-// Whether the path gets past every stop, and ends within the limits.
-pub spec fn Course.accepts(self, path: [Square]) -> Bool {
-  path.size == @stops.size
-    and @sweep(path) is some(end)
-    and @puzzle.limits.clues.includes(end.clues)
-    and @puzzle.limits.affords(end.singles)
-}
-
-pub spec fn Course.path_of(self, layout: Layout) -> [Square] {
+spec fn Course.squares_of(self, layout: Layout) -> [Square] {
   @stops.map(stop => layout.square(heading(@puzzle), stop.row(@puzzle), stop.column))
 }
 
@@ -91,7 +85,7 @@ spec fn Progress.has_pieces_at(self, traced: Trace, step: Int, column: Int) -> B
 spec fn Course.is_right_at(self, layout: Layout, row: Int, column: Int) -> Bool {
   view = View { layout, puzzle: @puzzle }
   step = route.step_at(@puzzle, row, column)
-  0 <= step <= @stops.size and match @sweep(@path_of(layout)[..step]) {
+  0 <= step <= @stops.size and match @sweep_stops(@squares_of(layout)[..step]) {
     some(swept) =>
       swept.is_at(view, row, column) and swept.has_pieces_at(@trace_of(layout), step, column)
     none => not (view.is_legal() and layout.keeps_area_limit(@puzzle.limits))
@@ -123,11 +117,11 @@ proof fn sweeps_square(course: Course, layout: Layout, row: Int, column: Int) {
   claim course.is_right_at(layout, row, column + 1)
 
   view = View { layout, puzzle: course.puzzle }
-  (path, step) = (course.path_of(layout), route.step_at(course.puzzle, row, column))
+  (squares, step) = (course.squares_of(layout), route.step_at(course.puzzle, row, column))
   route.visits(course.stops, course.puzzle, row, column)
-  prove course.stops[step].choices.has(path[step])
-  if course.sweep(path[..step]) is some(before) {
-    if path[step] == :letter {
+  prove course.stops[step].choices.has(squares[step])
+  if course.sweep_stops(squares[..step]) is some(before) {
+    if squares[step] == :letter {
       frontier.places_letter(before.frontier, view, course.stops[step], row)
     } else {
       frontier.places_other(before.frontier, view, course.stops[step], row)
@@ -135,10 +129,10 @@ proof fn sweeps_square(course: Course, layout: Layout, row: Int, column: Int) {
 
     if before.frontier.pieces is some(tracked) and course.puzzle.limits.max_areas is some(most) {
       course.trace_of(layout).has_stop(step)
-      pieces.places(tracked, course.trace_of(layout), most, path[step], step)
+      pieces.places(tracked, course.trace_of(layout), most, squares[step], step)
     }
 
-    if course.sweep(path[..step + 1]) is some(after) {
+    if course.sweep_stops(squares[..step + 1]) is some(after) {
       adds_square(before, after, layout, heading(course.puzzle), row, column)
       prove after.has_totals_at(layout, heading(course.puzzle), row, column + 1)
     }
@@ -165,7 +159,7 @@ proof fn sweeps_to_next_row(course: Course, layout: Layout, row: Int) {
   claim course.is_right_at(layout, row + 1, 0)
 
   step = route.step_at(course.puzzle, row + 1, 0)
-  if course.sweep(course.path_of(layout)[..step]) is some(swept) {
+  if course.sweep_stops(course.squares_of(layout)[..step]) is some(swept) {
     frontier.starts_next_row(swept.frontier, View { layout, puzzle: course.puzzle }, row)
     adds_row(swept, layout, heading(course.puzzle), row)
     if swept.frontier.pieces is some(tracked) and course.puzzle.limits.max_areas is some(most) {
@@ -229,6 +223,7 @@ pub proof fn accepts_legal_layouts(course: Course, layout: Layout) {
 
   (view, path) = (View { layout, puzzle: course.puzzle }, course.path_of(layout))
   sweeps_to(course, layout, last_row(course.puzzle) + 1, 0)
+  sweeps_legs(course, layout, course.leg_count())
   if course.sweep(path) is some(end) {
     frontier.finishes(end.frontier, view)
     final_totals(end, layout, heading(course.puzzle))

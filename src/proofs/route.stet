@@ -93,3 +93,17 @@ pub proof fn visits_once(stops: [Stop], puzzle: Puzzle) {
     every earlier in 0..later { stops[earlier].position != stops[later].position }
   }
 }
+
+pub spec fn are_leg_starts(starts: [Size], stops: [Stop]) -> Bool {
+  starts.first() == 0
+    and starts.last() == stops.size
+    and (every later, start in starts {
+      every earlier in 0..later { starts[earlier] < start }
+    })
+    and every step, stop in stops { stop.choices.size == 1 or starts.has(step) }
+}
+
+// The clue squares at a leg's stops before `end`, apart from its first.
+pub spec fn fixed_clues(leg: [Stop], end: Int) -> Int {
+  if 1 <= end <= leg.size { leg[1..end].count(stop => stop.choices is [:clue]) } else { 0 }
+}

@@ -20,7 +20,7 @@ spec fn cell_after(outlook: Outlook, step: Int, trail: Trail, choice: Int) -> Ce
   Cell { point, singles: trail.singles + new_singles(outlook, step, trail.node, choice) }
 }
 
-// How many of the paths that the outlook keeps are in this cell after `step` stops.
+// How many of the paths that the outlook keeps are in this cell after `step` legs.
 spec fn arrivals(outlook: Outlook, step: Int, cell: Cell) -> Int {
   all_paths(step).count(path => cell_of(outlook, path) == cell)
 }
