@@ -76,6 +76,21 @@ test "the hint doesn't say that every attempt has failed while one is still soun
   expect shown.ends_with("by the end of row 5. Look first near column 2.\n")
 }
 
+test "the hint goes by columns if the sweep does, even on a tall page" {
+  shown = report_on(
+    "empty-clues anywhere|" + "############|".repeat(20) + "......#.....|.....#_#....|......#....."
+  )
+  expect shown.ends_with("by the end of column 7. Look first near row 23.\n")
+}
+
+test "the hint finds a fault among fixed squares, in a row with hundreds of singles" {
+  (clues, letters) = ("??".repeat(300) + "|", "?_".repeat(300) + "|")
+  below = "{"#".repeat(600)}|".repeat(600)
+  cut_short = "?_".repeat(290) + "??".repeat(10) + "|"
+  shown = report_on("empty-clues anywhere|{clues}{letters}{cut_short}{below}")
+  expect shown.ends_with("by the end of row 3. Look first near column 582.\n")
+}
+
 test "every attempt does have a fault by the place that the hint names" {
   set_time_limit(120s)
   var telling = 0
