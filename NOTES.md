@@ -1,7 +1,11 @@
 # Notes
 
 ## Open questions
-None.
+- What should happen if a puzzle with both `max-areas` and a top to `clues` has no layout, and even
+  the sweep without `max-areas` runs out of memory? Either line may be the cause. For now it's treated
+  as a search for the fewest clue squares that ran out: the report is 0, with exit code 1 and the hint
+  for the puzzle as it's written. With no top to `clues`, or once `max-areas` is known to be the
+  cause, running out of memory gives exit code 4.
 
 ## Rules that must always hold
 1. Every word in an offered layout has a clue square directly before it, and an allowed length.
@@ -33,9 +37,6 @@ None.
 - Separate areas are allowed unless `max-areas` limits them.
 - If `max-areas` leaves no layout, the report gives the fewest areas of any layout that keeps all the
   other limits. If there's no such layout, the report is what it would be without the line.
-- If there's no layout and the sweep without `max-areas` runs out of memory, the exit code is 4,
-  unless `clues` has a top. Then its fewest clue squares are out of reach too, so the exit code is 1,
-  and the hint is the one for the puzzle as it's written, with `max-areas`.
 - `max-areas` is written in digits alone, and no number is too large.
 - `empty-clues corners` is the default, even where a picture away from the corners then has no
   layout, since `anywhere` fills the count with unused clue squares. Either way, an empty clue square
@@ -46,6 +47,8 @@ None.
   picture does alone, leave the others out of the puzzle.
 - No size of grid is refused. The sweep gives up when it passes a memory limit that the user can
   raise, since a wide grid would otherwise take all of the machine's memory.
+- Where samples tie, which are shown depends on whether the sweep goes by rows or by columns. So
+  marking a square, or adding picture, may change them.
 - The picture may have any shape, be in several pieces or be left out.
 - A square that holds two clues counts as one clue square, and so does each one that the user fixed.
 - Only open squares are marked forced. An answer's letters, and the clue squares at both of its ends,

@@ -73,10 +73,10 @@ line under the total, and changes nothing else. For the puzzle above, `--square 
     Legal layouts: 2,128
     Row 7, column 1 is a clue square in 79% of them.
 
-The line names what the square is in most of the layouts, `a clue square` or `a letter`, and the clue
-square in an exact tie. The share is rounded to the nearest whole percent, and a half goes up. If all
-the layouts agree, it ends `in 100% of them, so it's forced.` If the share rounds to 100 but some
-layouts differ, it ends `in over 99% of them.` With no layout, there's no line.
+The line names what the square is in most of the layouts, `a clue square` or `a letter`, and the
+clue square in an exact tie. The share is rounded to the nearest whole percent, and a half goes up.
+If all the layouts agree, it ends `in 100% of them, so it's forced.` If the share rounds to 100 but
+some layouts differ, it ends `in over 99% of them.` With no layout, there's no line.
 
 The square has to be open. One that's outside the grid, in the picture, marked `?` or `_`, or fixed
 by an answer (its letters, and the clue squares at its ends) is a mistake, even if there's no layout.
@@ -118,7 +118,8 @@ of any layout of the puzzle without its `clues` and `max-areas` lines:
 
 Finding that number takes a sweep without those two lines, which can cost far more than the first.
 **If it needs more memory than `--memory` allows, you still get the report of 0 and exit code 1,**
-with a hint on where to look in place of the number. A higher `--memory` may then find it.
+with a hint on where to look in place of the number. A higher `--memory` may then find it. The exit
+code is still 4 if the first sweep runs out, since it isn't known by then that there's no layout.
 
 An answer that's too long or too short leaves no layout. The report names the first such answer in
 the file at once, however large the grid:
@@ -130,8 +131,14 @@ options, 3 if the output was lost, and 4 if the sweep and its samples need more 
 `--memory MB` allows (4000 by default), or than the machine has.
 
 ## How large a grid
-The sweep carries one row of the grid's shorter side from square to square, and each extra square on
-that side costs about five to ten times as much. Counts are exact at any size. With a 4 × 4 picture:
+**What decides the cost is the width of the open part,** and not the page's shape. The sweep carries
+one row, or one column, from square to square, and each extra open square in it costs about five to
+ten times as much. It carries the grid's shorter side, unless it estimates from the picture and the
+fixed squares that the other way is clearly cheaper. So if the open squares all lie within a few
+neighbouring rows, or columns, the puzzle costs about what a grid that narrow does. Two open halves
+on either side of a picture may still cost as if they were one wide grid.
+
+Counts are exact at any size. These grids are open but for a 4 × 4 picture:
 
 | Grid | Limits | Time | Memory |
 |-|-|-|-|
@@ -143,6 +150,19 @@ that side costs about five to ten times as much. Counts are exact at any size. W
 The last one needs a higher `--memory`. Length costs less, but a grid of 5 × 1000 takes a minute.
 A loose `max-singles` costs more than none: three times the time at 11 × 15, and a minute in place of
 a second at 5 × 200.
+
+The rest of the page adds only a little for each row. For six open rows under a picture, with
+`length 2..8`:
+
+| Page | Time | Memory |
+|-|-|-|
+| 15 × 6, with no picture | 0.25 s | 40 MB |
+| 15 × 20 | 0.35 s | 50 MB |
+| 15 × 40 | 0.45 s | 65 MB |
+| 15 × 100 | 0.7 s | 100 MB |
+
+A strip among marked rows costs about as much as a grid with one row more, since words can run into
+it. Five open rows in the middle of a marked 15 × 15 grid take 0.4 s and 60 MB.
 
 With `max-areas`, the sweep also carries which of the row's letters are joined, and how many areas
 are behind it. A limit of 1 costs about as much as none, and 2 costs two to five times as much.
@@ -163,8 +183,8 @@ and about the same memory, and `--memory` covers it. At 12 × 16, it's 77 s in p
 
 ## What's proved, checked and tested
 The proofs cover working out the numbers and each square's symbol, for any puzzle, in a run that
-finishes. **Reading the puzzle and printing the report are only tested.** That includes putting each
-number and symbol in the right place, with the right words beside it.
+has enough memory and finishes. **Reading the puzzle and printing the report are only tested.** That
+includes putting each number and symbol in the right place, with the right words beside it.
 
 A *legal* layout keeps all the rules and limits under "Writing a puzzle", including `max-areas`.
 
@@ -184,8 +204,12 @@ A *legal* layout keeps all the rules and limits under "Writing a puzzle", includ
 - With `max-areas 1`, every letter of a counted layout can be reached from every other.
 - If `max-areas` is all that leaves no layout, the program finds that out, and finds the fewest areas
   of any layout that keeps the other limits.
+- If every layout without `clues` and `max-areas` has more clue squares than `clues` allows, the
+  program finds that out, and finds the fewest. Neither limit is ever named with a wrong number.
+- The first answer of the wrong length is named without any sweep, and does leave no legal layout.
 - For `--square`, the kind of square and the percentage are worked out correctly, including ties and
-  rounding. The square is found to be forced exactly if all the legal layouts agree on it.
+  rounding. The square is found to be forced exactly if all the legal layouts agree on it, and its
+  line never ends in `100% of them.`, without saying that it's forced.
 
 **Checked on every run,** or else the program stops with an internal error.
 - Each sample is legal. The check itself is proved to pass every legal layout, and no other.
@@ -199,10 +223,14 @@ A *legal* layout keeps all the rules and limits under "Writing a puzzle", includ
 - That `max-areas` doesn't change the report of a puzzle that has no layout either way.
 - That `--square` adds no line if there's no layout, and changes nothing else in the report.
 - That the samples differ and come best first.
-- That a run doesn't crash, and gives up at the memory limit.
+- That swapping rows and columns, or adding picture around a puzzle, changes neither its totals nor
+  its forced squares. The proofs do hold whichever way the sweep goes.
+- That the sweep goes the cheaper way, and what it costs.
+- That a run doesn't crash, and gives up or falls back on the hint at the memory limit.
 
-`Layout.keeps_promises`, in src/layout.stet, tells the prover what's legal. `stet prove` lists one
-assumption: that each step of the sweep, `Frontier.after`, returns. It does in any run that finishes.
+`Layout.keeps_promises`, in src/layout.stet, tells the prover what's legal. `stet prove` assumes
+that two functions return: `goes_by_rows`, which picks the sweep's direction, and `Frontier.after`,
+which moves it past a square. They do in any run that finishes.
 
 The tests compare reports with two references, which share no code with the program:
 - src/model.tests lists every layout of drawn puzzles of up to 56 squares. Many have fixed answers,
@@ -212,16 +240,18 @@ The tests compare reports with two references, which share no code with the prog
   test/large/, and `slow/recount.sh` works them out again, or with `--write` saves them.
 
 ## The code
-In src/, `puzzle_file` reads a `puzzle`. `route` orders its squares, and `frontier` applies the rules
-to one square at a time. `diagram` joins the frontiers into a graph whose paths are the layouts, and
-`outlook` finds which paths can finish within the limits. `census` counts those, `samples` picks some
-for `layout` to check, and `report` writes it all out. `areas` counts a finished layout's areas, and
-`pieces` follows them for the frontier. `lean` works out which way a square leans, and `study` runs
-the sweeps that a report needs.
+In src/, `puzzle_file` reads a `puzzle`. `route` orders its squares and groups them into legs, each
+with one open square at most. `frontier` applies the rules to one square at a time. `diagram` joins
+the frontiers between the legs into a graph whose paths are the layouts, and `outlook` finds which
+paths can finish within the limits. `census` counts those, `samples` picks some for `layout` to
+check, and `report` writes it all out. `areas` counts a finished layout's areas, and `pieces`
+follows them for the frontier. `lean` works out which way a square leans, and `study` runs the
+sweeps that a report needs.
 
 The longer proofs are in src/proofs/. They show in turn that a frontier accepts just the legal
-layouts (`frontier`, `paths`), that those match its paths one to one (`listing`), that the `diagram`
-and the `outlook` keep just those paths, and that the census counts each once (`tally`, `advance`,
-`census`). For `max-areas`, they show that any one letter from each area counts them (`areas`), that
-each area ends at one letter of the route (`trace`), and that the frontier finds those (`pieces`).
-For `--square`, they show that two totals are enough to tell how a square leans (`lean`).
+layouts (`frontier`, `paths`, `legs`), that those match its paths one to one (`listing`), that the
+`diagram` and the `outlook` keep just those paths, and that the census counts each once (`tally`,
+`advance`, `census`). For `max-areas`, they show that any one letter from each area counts them
+(`areas`), that each area ends at one letter of the route (`trace`), and that the frontier finds
+those (`pieces`). For `--square`, they show that two totals are enough to tell how a square leans
+(`lean`).

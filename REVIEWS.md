@@ -1,5 +1,8 @@
 # Reviews
 
+The three bugs below have since been fixed, and so have the points on "100%" and on too low a `clues`.
+The other points stand.
+
 ## 2027-01-08, at fb98b42
 I found one bug, of cost, and no wrong answer or panic.
 
