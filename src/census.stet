@@ -87,8 +87,6 @@ fn add_marked(edit agreed: Map<Position, Square>, marks: Grid<Mark>) {
   claim has_marked_before(agreed, old agreed, marks, marks.rows.size, 0)
 
   for row, line in marks.rows {
-    invariant has_marked_before(agreed, old agreed, marks, row, 0)
-
     for column, mark in line {
       invariant has_marked_before(agreed, old agreed, marks, row, column)
 

@@ -139,7 +139,6 @@ proof fn describes_layouts(census: Census, forced: Map<Position, Square>, course
     paths.counts_layouts(course, subtotal.clues)
   }
 
-  prove census.by_clues.is_empty() == (course.layouts().size == 0)
   prove every at: Position {
     every square: Square {
       (census.agreed.get(at) == square) == all_agree(course.layouts(), at, square)
@@ -182,9 +181,6 @@ proof fn lists_fewest_clues(census: Census, layouts: [Layout], puzzle: Puzzle) {
   // The subtotals add up to all the layouts, so none is below their range.
   counts_within(census, layouts, census.by_clues.size - 1)
   prove every layout in layouts { layout.clue_total() >= fewest }
-  if layouts.first_where(layout => layout.clue_total() == fewest) is some(best) {
-    prove layouts.count_of(best) > 0 and best.keeps_promises(puzzle)
-  }
 }
 
 pub proof fn Census.begins_with_fewest_clues(self, puzzle: Puzzle) {

@@ -51,18 +51,11 @@ proof fn has_leg(course: Course, step: Int) {
   spec end = course.leg_starts[step + 1]
   claim start < end <= course.stops.size and course.leg(step) == course.stops[start..end]
   claim every at in start + 1..end { course.stops[at].choices.size == 1 }
-
-  unfold course.is_valid()
 }
 
 pub proof fn legs_start_apart(course: Course, later: Int) {
   require course.is_valid(), 0 <= later < course.leg_count()
-  claim every earlier in 0..later { course.position(earlier) != course.position(later) } by {
-    unfold course.is_valid()
-    route.visits_once(course.stops, course.puzzle)
-    has_leg(course, earlier)
-    has_leg(course, later)
-  }
+  claim every earlier in 0..later { course.position(earlier) != course.position(later) }
 }
 
 proof fn starts_a_leg(course: Course, at: Position) {
@@ -78,13 +71,9 @@ proof fn starts_a_leg(course: Course, at: Position) {
 
   route.visits(course.stops, course.puzzle, row, column)
   start = route.step_at(course.puzzle, row, column)
-  prove course.stops[start].position == at
   prove course.stops[start].choices.has(:clue) and course.stops[start].choices.has(:letter)
   prove course.leg_starts.has(start)
-  if course.leg_starts.find(start) is some(step) {
-    has_leg(course, step)
-    prove course.position(step) == at
-  }
+  if course.leg_starts.find(start) is some(step) { has_leg(course, step) }
 }
 
 proof fn has_choice(course: Course, layout: Layout, at: Int) {
@@ -110,7 +99,6 @@ proof fn sweeps_leg(course: Course, layout: Layout, before: Progress, step: Int,
 
   has_leg(course, step)
   has_choice(course, layout, start + end - 1)
-  prove squares[..start + end][..start + end - 1] == squares[..start + end - 1]
   if end > 1 { sweeps_leg(course, layout, before, step, end - 1) }
 }
 
@@ -132,7 +120,6 @@ proof fn sweeps_legs(course: Course, layout: Layout, count: Int) {
 
   if count > 0 {
     sweeps_legs(course, layout, count - 1)
-    has_leg(course, count - 1)
     (start, end) = (course.leg_starts[count - 1], course.leg_starts[count])
     has_choice(course, layout, start)
     match course.sweep_stops(squares[..start]) {

@@ -64,28 +64,19 @@ proof fn keeps_to_choices(course: Course, path: [Square]) {
 proof fn square_at_start(course: Course, path: [Square], step: Int) {
   require course.is_valid(), 0 <= step < path.size <= course.leg_count()
   claim course.square_at(path, course.leg_starts[step]) == path[step]
-
-  has_leg(course, step)
-  unfold course.is_valid()
-  unfold course.square_at(path, course.leg_starts[step])
 }
 
 proof fn square_is_a_choice(course: Course, path: [Square], at: Int) {
   require course.is_valid(), course.accepts(path), 0 <= at < course.stops.size
   claim course.stops[at].choices.has(course.square_at(path, at))
 
-  unfold course.is_valid()
-  unfold course.square_at(path, at)
   keeps_to_choices(course, path)
-  if course.leg_starts.find_where(start => start == at) is some(step) { has_leg(course, step) }
 }
 
 proof fn square_of_layout(course: Course, layout: Layout, at: Int) {
   require course.is_valid(), layout.keeps_marks(course.puzzle), 0 <= at < course.stops.size
   claim course.square_at(course.path_of(layout), at) == course.squares_of(layout)[at]
 
-  unfold course.is_valid()
-  unfold course.square_at(course.path_of(layout), at)
   has_choice(course, layout, at)
 }
 
