@@ -160,9 +160,10 @@ The rest of the page adds only a little for each row. For six open rows under a 
 | 15 × 20 | 0.35 s | 50 MB |
 | 15 × 40 | 0.45 s | 65 MB |
 | 15 × 100 | 0.7 s | 100 MB |
+| 15 × 1000 | 8 s | 0.6 GB |
 
-A strip among marked rows costs about as much as a grid with one row more, since words can run into
-it. Five open rows in the middle of a marked 15 × 15 grid take 0.4 s and 60 MB.
+A strip among marked rows costs more than one beside the picture, since words can run into it. Five
+open rows in the middle of a marked 15 × 15 grid take 0.4 s and 60 MB.
 
 With `max-areas`, the sweep also carries which of the row's letters are joined, and how many areas
 are behind it. A limit of 1 costs about as much as none, and 2 costs two to five times as much.
@@ -209,7 +210,7 @@ A *legal* layout keeps all the rules and limits under "Writing a puzzle", includ
 - The first answer of the wrong length is named without any sweep, and does leave no legal layout.
 - For `--square`, the kind of square and the percentage are worked out correctly, including ties and
   rounding. The square is found to be forced exactly if all the legal layouts agree on it, and its
-  line never ends in `100% of them.`, without saying that it's forced.
+  line never ends in a bare `100% of them.`
 
 **Checked on every run,** or else the program stops with an internal error.
 - Each sample is legal. The check itself is proved to pass every legal layout, and no other.
