@@ -1,13 +1,17 @@
 # Layouts Around the Picture
 
-`layouts` counts the legal arrangements of clue squares and letters in a Swedish picture crossword.
-It shows which squares are already forced, the totals by number of clue squares, and sample layouts
-that are ready to be filled with words.
+A Swedish picture crossword is built around a photograph, and has no black squares or numbered list
+of clues. Each clue is printed inside the grid, in a *clue square* directly before its word. So
+before choosing the words, a constructor has to decide which squares hold clues and which hold
+letters. That arrangement is a *layout*.
 
-    stet build -o tmp/layouts
-    tmp/layouts examples/midsummer.txt --samples 1
+The command `layouts` helps with that job. You give it the grid, the picture, any fixed answers and
+your limits. It counts the legal layouts, shows the squares that are the same in all of them, and
+offers samples that are ready to be filled with words.
 
-That puzzle is:
+## A first run
+The puzzle in examples/midsummer.txt has three limits, a fixed answer, and a grid in which `#` is
+the picture and `.` is an open square:
 
     // A small puzzle, with the photograph at the top left.
     length 2..6
@@ -25,7 +29,12 @@ That puzzle is:
     .......
     .......
 
-And its report is:
+Build the program and run it, from the top of this project:
+
+    stet build -o tmp/layouts
+    tmp/layouts examples/midsummer.txt -n 1
+
+It prints this report:
 
     Legal layouts: 2,128
 
@@ -61,30 +70,40 @@ And its report is:
     # picture  _ letter  ? clue square  [ ] forced  . undecided
     > clue across  v clue down  + both clues
 
-The samples are the layouts with the fewest clue squares, and among those, the ones with the fewest
-*singles*: letters that are in only one word. To see others, change the `clues` line. If a
-sample's letters fall into two or more areas, its heading ends in their number, as in
-`, 2 separate areas`.
+A square in brackets is *forced*, which means that all the legal layouts agree on it. The picture,
+the answers and the limits force it together, so to see what the picture does alone, leave the
+others out.
 
-## Which way a square leans
-A dot only says that a square is undecided. `--square ROW,COLUMN`, with both counted from 1, adds a
-line under the total, and changes nothing else. For the puzzle above, `--square 7,1` gives:
+The samples are the layouts with the fewest clue squares, and among those, the ones with the fewest
+*singles*, which are letters that are in only one word. To see others, change the `clues` line.
+
+## Options
+The program reads the file that you name. With no file, or with `-`, it reads standard input.
+
+| Option | What it does |
+|-|-|
+| `-n N`, `--samples N` | It shows up to this many samples. The default is three. |
+| `--square ROW,COLUMN` | It says which way this open square leans. Rows and columns count from 1. |
+| `--memory MB` | It gives up if it needs more megabytes than this. The default is 4000. |
+| `-h`, `--help` | It lists the options and the lines of a puzzle. |
+
+`--square` adds one line under the total. For the puzzle above, `--square 7,1` gives:
 
     Legal layouts: 2,128
     Row 7, column 1 is a clue square in 79% of them.
 
-The line names what the square is in most of the layouts, `a clue square` or `a letter`, and the
-clue square in an exact tie. The share is rounded to the nearest whole percent, and a half goes up.
-If all the layouts agree, it ends `in 100% of them, so it's forced.` If the share rounds to 100 but
-some layouts differ, it ends `in over 99% of them.` With no layout, there's no line.
+The line names what the square is in most of the layouts, or the clue square in an exact tie. The
+share is rounded to the nearest whole percent, and a half goes up. If all the layouts agree, the line
+ends `in 100% of them, so it's forced.` If the share rounds to 100 but some layouts differ, it ends
+`in over 99% of them.` With no layout, there's no line.
 
-The square has to be open. One that's outside the grid, in the picture, marked `?` or `_`, or fixed
-by an answer (its letters, and the clue squares at its ends) is a mistake, even if there's no layout.
+It's a mistake to ask about a square that's outside the grid, in the picture, marked, or fixed by an
+answer, even if there's no layout.
 
 ## Writing a puzzle
-A puzzle is a UTF-8 file, or standard input. It has a line for each row of the grid, where `.` is
-open, `#` is the picture, `?` has to be a clue square and `_` has to be a letter. The other lines are
-optional, and may come in any order. `//` begins a comment.
+A puzzle is UTF-8 text. It has a line for each row of the grid, where `.` is open, `#` is the
+picture, `?` has to be a clue square and `_` has to be a letter. The other lines are optional, and
+may come in any order. `//` begins a comment.
 
 | Line | Meaning |
 |-|-|
@@ -95,92 +114,88 @@ optional, and may come in any order. `//` begins a comment.
 | `max-areas 1` | The most areas that the letters may fall into, 1 or more. The default is no limit |
 | `empty-clues anywhere` | Any clue square may go without a word. The default is `corners` |
 
-A layout is legal if it keeps to all of that, and to these rules:
+A layout is *legal* if it keeps to all of that, and to these rules:
 - A word is two or more letters in a line, across or down, with no letter at either end. It has a
-  clue square directly before it, and neither the edge nor the picture can stand in for that.
+  clue square directly before it, so no word begins at the edge or right after the picture. There
+  are no bent arrows, and no clues on the picture.
 - Every letter is in a word.
 - Every clue square introduces a word, unless it's in a *corner*, with the edge or the picture both
   above it and to its left. If a picture near an edge leaves no layout, try `empty-clues anywhere`.
+  That isn't the default, since it fills the count with unused clue squares.
 
 Two letters are in the same *area* if steps up, down, left or right lead from one to the other, over
-letters alone. Touching at a corner isn't enough, and both clue squares and the picture part areas.
-With `max-areas 1`, the puzzle above has 749 layouts and 31 forced squares. If `max-areas` leaves no
-layout, the report gives the fewest areas of any layout that keeps the other limits:
+letters alone. Touching at a corner isn't enough. If a sample has two or more areas, its heading
+ends in their number, as in `, 2 separate areas`. With `max-areas 1`, the puzzle above has 749
+layouts and 31 forced squares.
 
-    The letters fall into at least 3 separate areas, and max-areas is 1.
+## When there's no layout
+The report is then `Legal layouts: 0` and one more line, which is the first of these that applies.
 
-If there's no layout without the line either, the report is what it would be without it.
+1. A fixed answer is too long or too short. The first such answer in the file is named at once,
+   however large the grid.
 
-If every layout needs more clue squares than `clues` allows, the report gives the fewest clue squares
-of any layout of the puzzle without its `clues` and `max-areas` lines:
+       MIDSOMMAR has 9 letters, which isn't an allowed length.
 
-    A layout needs at least 25 clue squares, and clues allows at most 20.
+2. Only `max-areas` stands in the way. The line gives the fewest areas of any layout that keeps the
+   other limits. If there's no layout without `max-areas` either, the report is what it would be
+   without that line.
 
-Finding that number takes a sweep without those two lines, which can cost far more than the first.
-**If it needs more memory than `--memory` allows, you still get the report of 0 and exit code 1,**
-with a hint on where to look in place of the number. A higher `--memory` may then find it. The exit
-code is still 4 if the first sweep runs out, since it isn't known by then that there's no layout.
+       The letters fall into at least 3 separate areas, and max-areas is 1.
 
-An answer that's too long or too short leaves no layout. The report names the first such answer in
-the file at once, however large the grid:
+3. Every layout needs more clue squares than `clues` allows. The line gives the fewest of any layout
+   of the puzzle without its `clues` and `max-areas` lines.
 
-    MIDSOMMAR has 9 letters, which isn't an allowed length.
+       A layout needs at least 25 clue squares, and clues allows at most 20.
 
-The exit code is 0 if there's a layout, 1 if there's none, 2 for a mistake in the puzzle or the
-options, 3 if the output was lost, and 4 if the sweep and its samples need more memory than
-`--memory MB` allows (4000 by default), or than the machine has.
+4. Every attempt at a layout fails by some row or column, and the line is a *hint* on where to look.
+   Its first sentence is certain, and its second is only a place to start.
 
-## How large a grid
-**What decides the cost is the width of the open part,** and not the page's shape. The sweep carries
-one row, or one column, from square to square, and each extra open square in it costs about five to
-ten times as much. It carries the grid's shorter side, unless it estimates from the picture and the
-fixed squares that the other way is clearly cheaper. So if the open squares all lie within a few
-neighbouring rows, or columns, the puzzle costs about what a grid that narrow does. Two open halves
-on either side of a picture may still cost as if they were one wide grid.
+       Every attempt has broken a rule or a limit by the end of row 5. Look first near column 3.
 
-Counts are exact at any size. These grids are open but for a 4 × 4 picture:
+5. Some attempts get through the whole grid, but end outside the limits. This hint names no place.
+
+       The words can be laid out, but not within the limits on clue squares and singles.
+
+Causes 2 and 3 are found by counting again with looser limits, which can take far more memory than
+it took to find that there's no layout. If the memory runs out there, and `clues` has an upper end,
+you still get the report of 0 and exit code 1, with a hint in place of the number. A higher
+`--memory` may then find it. If `clues` has no upper end, or `max-areas` is already known to be the
+cause, the run exits with 4 and prints no report, though there's no layout.
+
+## Exit codes
+| Code | Meaning |
+|-|-|
+| 0 | There's a layout. |
+| 1 | There's no layout. |
+| 2 | The puzzle or the options have a mistake. |
+| 3 | The output couldn't be written. |
+| 4 | The run needs more memory than `--memory` allows, or than the machine has. |
+
+## Time and memory
+The program counts by a *sweep*. It goes through the grid a square at a time, by rows or by columns,
+whichever looks cheaper, and remembers each way in which the latest row or column can stand. So the
+width of the open part decides the cost, and each extra open square across it costs five to ten
+times as much. Length costs far less, and the picture and finished rows add little. Two open halves
+on either side of a picture may still cost as much as one wide grid.
+
+Counts are exact, and no size of grid is refused. These grids are open but for a 4 × 4 picture.
+The times are rough, and vary from run to run.
 
 | Grid | Limits | Time | Memory |
 |-|-|-|-|
 | 9 × 13 | `length 3..8`, `max-singles 20` | 0.2 s | 40 MB |
 | 10 × 14 | `length 3..8`, `max-singles 20` | 3 s | 0.5 GB |
 | 11 × 15 | none | 6 s | 0.9 GB |
-| 12 × 16 | `length 3..`, `max-singles 25` | 45 s | 5.5 GB |
+| 12 × 16 | `length 3..`, `max-singles 25` | 45 s | 5.5 GB, so raise `--memory` |
 
-The last one needs a higher `--memory`. Length costs less, but a grid of 5 × 1000 takes a minute.
-A loose `max-singles` costs more than none: three times the time at 11 × 15, and a minute in place of
-a second at 5 × 200.
-
-The rest of the page adds only a little for each row. For six open rows under a picture, with
-`length 2..8`:
-
-| Page | Time | Memory |
-|-|-|-|
-| 15 × 6, with no picture | 0.25 s | 40 MB |
-| 15 × 20 | 0.35 s | 50 MB |
-| 15 × 40 | 0.45 s | 65 MB |
-| 15 × 100 | 0.7 s | 100 MB |
-| 15 × 1000 | 8 s | 0.6 GB |
-
-A strip among marked rows costs more than one beside the picture, since words can run into it. Five
-open rows in the middle of a marked 15 × 15 grid take 0.4 s and 60 MB.
-
-With `max-areas`, the sweep also carries which of the row's letters are joined, and how many areas
-are behind it. A limit of 1 costs about as much as none, and 2 costs two to five times as much.
-These were measured together, and times vary by half from run to run:
-
-| Grid and limits as above | No limit | `max-areas 1` | `max-areas 2` |
-|-|-|-|-|
-| 9 × 13 | 0.2 s, 40 MB | 0.3 s, 45 MB | 0.9 s, 70 MB |
-| 10 × 14 | 3 s, 0.5 GB | 8 s, 0.6 GB (no layout) | 14 s, 1 GB |
-| 11 × 15 | 9 s, 0.9 GB | 10 s, 0.8 GB | 37 s, 2.2 GB |
-
-A loose limit is costly on a long grid: `max-areas 50` takes 25 s and 1.5 GB at 5 × 200. If the limit
-leaves no layout, the puzzle is swept again without it, and then with as many higher limits as it
-takes to find the fewest areas. Those sweeps run one at a time, and `--memory` covers them all.
-
-`--square` sweeps the puzzle a second time, with that square marked. That takes up to twice the time
-and about the same memory, and `--memory` covers it. At 12 × 16, it's 77 s in place of 45 s.
+- Two-letter words, a longest length or `empty-clues anywhere` can raise the cost a lot. With the
+  same picture, 10 × 14 with `length 2..7` needs more than the default memory, and so does 11 × 15
+  with `length 3..8`.
+- `max-areas 1` costs about as much as no limit, and `max-areas 2` two to five times as much.
+- A loose `max-areas` or `max-singles` costs more than none, above all on a long grid.
+- `--square` takes a second sweep, and so up to twice the time. Sweeps run one at a time, and
+  `--memory` covers each of them.
+- Whenever a sweep runs out of memory, a stack trace goes to standard error. It isn't a crash.
 
 ## What's proved, checked and tested
 The proofs cover working out the numbers and each square's symbol, for any puzzle, in a run that
