@@ -9,6 +9,10 @@ fn refusal(message: Str) -> CommandResult {
   CommandResult { exit_code: 2, stderr: "layouts: {message}\n" }
 }
 
+fn no_layout(cause: Str) -> CommandResult {
+  CommandResult { exit_code: 1, stdout: "Legal layouts: 0\n{cause}\n" }
+}
+
 test "a puzzle comes from a file or from standard input" with scenarios {
   with_tool(() => {
     from_file = run_command("strip")
@@ -69,6 +73,107 @@ const small_grid = "##...\n.....\n.....\n.....\n"
 fn expect_report(options: Str, input: Str, stdout: Str) {
   with_tool(() => {
     expect run_command(options, input: input) == CommandResult { exit_code: 0, stdout }
+  })
+}
+
+test "a file may have comments, CR LF and an answer in small letters, and gets three samples"
+    with scenarios {
+  lake = "// The lake\r\n"
+    + "# # . . . .\r\n".repeat(2)
+    + ". . . . . .\r\n".repeat(3)
+    + "\r\nacross 3 4 sjö  // the theme word\r\nlength ..5\r\n"
+  stdout = """
+    Legal layouts: 4
+
+    Forced squares: 20 of 22 open
+       1  2  3  4  5  6
+    1  #  # [?][?][?][?]
+    2  #  # [?][_][_][_]
+    3 [?][?] ?  S  J  Ö
+    4 [?][_][_] . [_][_]
+    5 [?][_][_] . [_][_]
+
+    Clue squares  Layouts
+              10        1
+              11        2
+              12        1
+
+    Sample 1: 10 clue squares, 0 letters in only one word
+       1  2  3  4  5  6
+    1  #  #  ?  v  v  v
+    2  #  #  >  _  _  _
+    3  ?  v  +  S  J  Ö
+    4  >  _  _  _  _  _
+    5  >  _  _  _  _  _
+
+    Sample 2: 11 clue squares, 0 letters in only one word
+       1  2  3  4  5  6
+    1  #  #  ?  v  v  v
+    2  #  #  >  _  _  _
+    3  ?  v  +  S  J  Ö
+    4  >  _  _  _  _  _
+    5  >  _  _  >  _  _
+
+    Sample 3: 11 clue squares, 1 letter in only one word
+       1  2  3  4  5  6
+    1  #  #  ?  v  v  v
+    2  #  #  >  _  _  _
+    3  ?  v  +  S  J  Ö
+    4  >  _  _  >  _  _
+    5  >  _  _  _  _  _
+
+    # picture  _ letter  ? clue square  [ ] forced  . undecided
+    > clue across  v clue down  + both clues
+
+    """
+
+  with_tool(() => {
+    write_file("lake.txt", lake)
+    expect run_command("lake.txt") == CommandResult { exit_code: 0, stdout }
+  })
+}
+
+test "with empty-clues anywhere, a picture near an edge has layouts" with scenarios {
+  input =
+    "length 3..\nclues 0..12\nempty-clues anywhere\n" + "..##.\n".repeat(2) + ".....\n".repeat(3)
+  expected = """
+    Legal layouts: 64
+
+    Forced squares: 3 of 21 open
+       1  2  3  4  5
+    1 [?][?] #  # [?]
+    2  .  .  #  #  .
+    3  .  .  .  .  .
+    4  .  .  .  .  .
+    5  .  .  .  .  .
+
+    Clue squares  Layouts
+               9        3
+              10        9
+              11       16
+              12       36
+
+    # picture  _ letter  ? clue square  [ ] forced  . undecided
+    > clue across  v clue down  + both clues
+
+    """
+
+  expect_report("-n 0 -", input, expected)
+}
+
+test "the hint leads to a letter that the picture shuts in" with scenarios {
+  with_tool(() => {
+    expect run_command("", input: "....\n....\n....\n####\n#_##\n####\n....\n") == no_layout(
+      "Every attempt has broken a rule or a limit by the end of row 5. Look first near column 3."
+    )
+  })
+}
+
+test "a mistake is reported ahead of an earlier answer of the wrong length" with scenarios {
+  with_tool(() => {
+    input = "length 4..\nacross 2 2 SOL\ndown 2 3 HAV\n" + ".....\n".repeat(5)
+    expect run_command("", input: input)
+      == refusal("line 3: this answer crosses another answer at a different letter")
   })
 }
 
@@ -208,6 +313,7 @@ test "if clues allows too few clue squares, the report says how many it takes" w
       "A layout needs at least 18 clue squares, and clues allows at most 17.",
     ),
     ("clues 0\n...\n", "A layout needs at least 1 clue square, and clues allows at most 0."),
+    ("clues 0..0\n#....\n", "A layout needs at least 1 clue square, and clues allows at most 0."),
   )
 
   with_tool(() => {

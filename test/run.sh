@@ -95,6 +95,20 @@ expect_cause 'A layout needs at least 27 clue squares, and clues allows at most 
 expect_exit 1 "$PROGRAM" parted_few_clues --memory 5
 expect_text out 'Every attempt has broken a rule or a limit by the end of row 2.'
 
+{ printf 'length 3..8\nclues 0..20\n'; rows 4 '####.......'; rows 11 ...........; } > large_few_clues
+expect_exit 1 "$PROGRAM" large_few_clues --memory 100
+expect_cause \
+  'Every attempt has broken a rule or a limit by the end of row 9. Look first near column 2.'
+
+# If the sweep without max-areas is too large, there's only a report if clues has an upper end.
+{ printf 'max-areas 1\n?___#?___#####\n##############\n'; rows 20 ..............; } > wide_parted
+expect_exit 4 "$PROGRAM" wide_parted --memory 100
+expect_text err '--memory'
+{ echo 'clues 0..100'; cat wide_parted; } > wide_parted_clues
+expect_exit 1 "$PROGRAM" wide_parted_clues --memory 100
+expect_cause \
+  'Every attempt has broken a rule or a limit by the end of row 2. Look first near column 4.'
+
 # The limit covers a run with --square, whose two sweeps don't need their memory at once. A mistake
 # in the square is found before either of them.
 expect_exit 4 "$PROGRAM" medium --square 13,5 --memory 20
