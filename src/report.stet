@@ -1,19 +1,19 @@
 // The text that the constructor reads.
 import unicode
 import ./areas
+import ./cause { Cause }
 import ./census { Census }
 import ./diagram { Diagram }
 import ./grid { Direction, Position }
 import ./layout { Layout }
 import ./lean { Lean }
-import ./puzzle { Answer, Mark, Puzzle }
-import ./route
+import ./puzzle { Mark, Puzzle }
 
 pub fn text(puzzle: Puzzle, diagram: Diagram, census: Census, samples: [Layout]) -> Text {
   proved require census.is_right_for(puzzle)
   proved require every sample in samples { sample.keeps_promises(puzzle) }
 
-  if census.by_clues.is_empty() { return no_layouts(why_none(puzzle, diagram)) }
+  if census.by_clues.is_empty() { return no_layouts(cause.hint_from(puzzle, diagram)) }
 
   var sections: List<Text> = [
     "Legal layouts: {census.total().decimal().with_commas()}\n",
@@ -53,37 +53,7 @@ fn lean_line(lean: Lean) -> Text {
   "Row {lean.at.row + 1}, column {lean.at.column + 1} is {kind} in {share}% of them{ending}.\n"
 }
 
-fn no_layouts(cause: Str) -> Text { "Legal layouts: 0\n{cause}\n" }
-
-// The whole report for a puzzle that only has layouts without its limit on areas.
-pub fn too_many_areas(fewest: Size, allowed: Size) -> Text {
-  no_layouts("The letters fall into at least {fewest} separate areas, and max-areas is {allowed}.")
-}
-
-// The whole report for a puzzle whose layouts all have more clue squares than it allows.
-pub fn too_few_clues(fewest: Int, allowed: Size) -> Text {
-  needed = fewest.with_noun("clue square", "clue squares")
-  no_layouts("A layout needs at least {needed}, and clues allows at most {allowed}.")
-}
-
-// The whole report for a puzzle with an answer that's too long or too short.
-pub fn wrong_length(answer: Answer) -> Text {
-  word = answer.letters.map(letter => "{letter}").join("")
-  no_layouts("{word} has {answer.letters.size} letters, which isn't an allowed length.")
-}
-
-fn why_none(puzzle: Puzzle, diagram: Diagram) -> Text {
-  stuck = diagram.stuck_at
-    else return "The words can be laid out, but not within the limits on clue squares and singles."
-
-  // A stop beyond the edge stands for the last square of its line.
-  row = "row {min(stuck.row + 1, puzzle.marks.height())}"
-  column = "column {min(stuck.column + 1, puzzle.marks.width)}"
-
-  // Only the line is certain, since other attempts may have failed further along it.
-  (line, place) = if route.goes_by_rows(puzzle) { (row, column) } else { (column, row) }
-  "Every attempt has broken a rule or a limit by the end of {line}. Look first near {place}."
-}
+pub fn no_layouts(cause: Cause) -> Text { "Legal layouts: 0\n{cause.message()}\n" }
 
 fn forced_section(puzzle: Puzzle, census: Census) -> Text {
   open = puzzle.marks.positions().filter(at => puzzle.mark(at) is :open)

@@ -43,12 +43,12 @@ spec fn needs_clues(puzzle: Puzzle, count: Int) -> Bool {
 spec fn names_the_limit(text: Str, puzzle: Puzzle) -> Bool {
   every fewest: Size {
     (if puzzle.limits.max_areas is some(most) and fewest > most and is_fewest(puzzle, fewest) {
-      if report.too_many_areas(fewest, most) returns expected { text == expected }
+      if report.no_layouts(:too_many_areas(fewest, most)) returns expected { text == expected }
     })
       and if puzzle.limits.clues.most is some(most)
           and fewest > most
           and needs_clues(puzzle, fewest) {
-            if report.too_few_clues(fewest, most) returns expected { text == expected }
+            if report.no_layouts(:too_few_clues(fewest, most)) returns expected { text == expected }
           }
   }
 }
@@ -79,7 +79,7 @@ pub fn findings(
   // Of several such answers, the report names the first.
   claim if puzzle.answers.first_where(answer => not lengths.includes(answer.letters.size))
       is some(first) {
-    succeeds and result.report == report.wrong_length(first)
+    succeeds and result.report == report.no_layouts(:wrong_length(first))
   }
 
   claim if succeeds { names_the_limit(result.report, puzzle) }
@@ -103,7 +103,7 @@ pub fn findings(
       word_fits_marks(layout, loose, answer)
     }
 
-    return Findings { report: report.wrong_length(answer), has_layout: false }
+    return Findings { report: report.no_layouts(:wrong_length(answer)), has_layout: false }
   }
 
   var found = within_memory(memory, () => sweep(puzzle, sample_count))
@@ -126,12 +126,14 @@ fn explained(puzzle: Puzzle, take first: Findings, memory: Int) -> Findings {
   }
 
   // Neither limit is ever blamed wrongly, or with a wrong number.
-  claim before report.too_many_areas(fewest, most) {
-    puzzle.limits.max_areas == most and fewest > most and is_fewest(puzzle, fewest)
-  }
-
-  claim before report.too_few_clues(fewest, most) {
-    puzzle.limits.clues.most == most and fewest > most and needs_clues(puzzle, fewest)
+  claim before report.no_layouts(cause) {
+    match cause {
+      :too_many_areas(fewest, most) =>
+        puzzle.limits.max_areas == most and fewest > most and is_fewest(puzzle, fewest)
+      :too_few_clues(fewest, most) =>
+        puzzle.limits.clues.most == most and fewest > most and needs_clues(puzzle, fewest)
+      else => true
+    }
   }
 
   var hint = first
@@ -152,7 +154,10 @@ fn explained(puzzle: Puzzle, take first: Findings, memory: Int) -> Findings {
   }
 
   if needed is some(fewest) and fewest > allowed {
-    return Findings { report: report.too_few_clues(fewest, allowed), has_layout: false }
+    return Findings {
+      report: report.no_layouts(:too_few_clues(fewest, allowed)),
+      has_layout: false,
+    }
   }
 
   hint
@@ -194,7 +199,7 @@ fn blame_areas(puzzle: Puzzle, allowed: Size, sample: Layout) -> Findings {
 
   fewest = fewest_areas(puzzle, allowed, areas.count(sample.squares))
   prove sample.keeps_promises(puzzle.with_any_clues_and_areas())
-  Findings { report: report.too_many_areas(fewest, allowed), has_layout: false }
+  Findings { report: report.no_layouts(:too_many_areas(fewest, allowed)), has_layout: false }
 }
 
 // Returns the lowest max-areas that leaves a layout, given one that doesn't and one that does.
