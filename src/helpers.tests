@@ -1,10 +1,19 @@
 // Short ways to write puzzles and layouts, with a | between lines.
+import ./census { Census }
+import ./diagram { Diagram }
 import ./grid { Grid, Square }
 import ./layout { Layout }
 import ./puzzle { Puzzle }
 import ./puzzle_file
+import ./samples { best_layouts }
 
 pub fn puzzle_of(text: Str) -> Puzzle { puzzle_file.parse(text.replace("|", "\n")) }
+
+pub fn samples_of(text: Str, count: Size) -> List<Layout> {
+  sampled = puzzle_of(text)
+  swept = Diagram(sampled)
+  best_layouts(sampled, swept, Census.of(swept), count)
+}
 
 pub fn layout_of(text: Str) -> Layout {
   rows = text.split('|').list()

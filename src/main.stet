@@ -113,13 +113,13 @@ fn main() -> u8 {
     return complain(exit_bad_input, mistake.message)
   }
 
-  findings = study.findings(puzzle, options.samples, asked, options.memory * megabyte) catch stop {
-    stop.fallback else return complain(exit_too_large, out_of_memory(options.memory))
+  report = study.findings(puzzle, options.samples, asked, options.memory * megabyte) catch stop {
+    :no_layout(stop.fallback else return complain(exit_too_large, out_of_memory(options.memory)))
   }
 
-  io.with_stdout(write => write(findings.report)) catch e {
+  io.with_stdout(write => write(report.text())) catch e {
     return complain(exit_output_lost, "the output is incomplete: {e}")
   }
 
-  if findings.has_layout { 0 } else { exit_no_layout }
+  if report.has_layout() { 0 } else { exit_no_layout }
 }

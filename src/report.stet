@@ -1,29 +1,43 @@
 // The text that the constructor reads.
+import big { Nat }
 import unicode
 import ./areas
 import ./cause { Cause }
 import ./census { Census }
-import ./diagram { Diagram }
 import ./grid { Direction, Position }
 import ./layout { Layout }
 import ./lean { Lean }
 import ./puzzle { Mark, Puzzle }
 
-pub fn text(puzzle: Puzzle, diagram: Diagram, census: Census, samples: [Layout]) -> Text {
+// `lean` is there if the constructor asked about a square.
+pub type Report = counted(Summary, lean: Lean?) | no_layout(Cause)
+
+pub fn Report.has_layout(self) -> Bool { self is :counted(_, _) }
+
+pub fn Report.text(self) -> Text {
+  match self {
+    :counted(summary, lean) => {
+      on_square = lean.map(known => lean_line(known)) else ""
+      "{total_line(summary.total)}{on_square}\n{summary.sections}"
+    }
+    :no_layout(cause) => "{total_line(Nat.zero())}{cause.message()}\n"
+  }
+}
+
+fn total_line(total: Nat) -> Text { "Legal layouts: {total.decimal().with_commas()}\n" }
+
+// What a sweep reports if it finds layouts. It writes out `sections` itself, so that its memory
+// limit covers the text of the samples too.
+pub data Summary { total: Nat, sections: Text }
+
+pub fn Summary.of(puzzle: Puzzle, census: Census, samples: [Layout]) -> Summary {
   proved require census.is_right_for(puzzle)
   proved require every sample in samples { sample.keeps_promises(puzzle) }
 
-  if census.by_clues.is_empty() { return no_layouts(cause.hint_from(puzzle, diagram)) }
-
-  var sections: List<Text> = [
-    "Legal layouts: {census.total().decimal().with_commas()}\n",
-    forced_section(puzzle, census),
-    totals_section(census),
-  ]
-
+  var sections: List<Text> = [forced_section(puzzle, census), totals_section(census)]
   for index, sample in samples { sections.push(sample_section(puzzle, sample, index + 1)) }
   sections.push(legend)
-  sections.join("\n")
+  Summary { total: census.total(), sections: sections.join("\n") }
 }
 
 const legend = """
@@ -31,13 +45,6 @@ const legend = """
   > clue across  v clue down  + both clues
 
   """
-
-// Returns the report with a line on this square directly under the total, which is its first line.
-pub fn with_lean(take report: Text, lean: Lean) -> Text {
-  total_end = report.find('\n') else panic("a report begins with its total")
-  report.insert(total_end + 1, lean_line(lean))
-  report
-}
 
 fn lean_line(lean: Lean) -> Text {
   claim result.ends_with(
@@ -52,8 +59,6 @@ fn lean_line(lean: Lean) -> Text {
   ending = if lean.is_forced { ", so it's forced" } else { "" }
   "Row {lean.at.row + 1}, column {lean.at.column + 1} is {kind} in {share}% of them{ending}.\n"
 }
-
-pub fn no_layouts(cause: Cause) -> Text { "Legal layouts: 0\n{cause.message()}\n" }
 
 fn forced_section(puzzle: Puzzle, census: Census) -> Text {
   open = puzzle.marks.positions().filter(at => puzzle.mark(at) is :open)

@@ -1,16 +1,20 @@
 import random
 import /test/recount
 import ./diagram { Diagram }
-import ./helpers { layout_of, puzzle_of }
+import ./helpers { layout_of, puzzle_of, samples_of }
 import ./model { Case, Cell, Fixed }
 import ./samples { best_layouts }
-import ./study
 
+// Returns the report of one sweep, which has a hint even where study would name a limit.
 fn report_on(written: Str) -> Text {
   given = puzzle_of(written)
   swept = Diagram(given)
   counted = Census.of(swept)
-  text(given, swept, counted, best_layouts(given, swept, counted, 1))
+  if counted.by_clues.is_empty() {
+    return Report.no_layout(cause.hint_from(given, swept)).text()
+  }
+
+  Report.counted(Summary.of(given, counted, best_layouts(given, swept, counted, 1)), none).text()
 }
 
 test "a report has the total, the forced squares, the subtotals and the samples" {
@@ -205,7 +209,7 @@ test "and on such puzzles, limited to as many areas as their best layout has" {
   var telling = 0
   for seed in 0..40 {
     var case = Case { ..medium_case(seed), allows_empty_clues: false }
-    best = study.findings(puzzle_of(case.file()), 1).first_sample else continue
+    best = samples_of(case.file(), 1).first() else continue
     case.most_areas = areas.count(best.squares)
     expected = recount.expected_gist(case.file())
     expect recount.gist(report_on(case.file())) == expected

@@ -1,11 +1,5 @@
-import ./helpers { layout_of, puzzle_of }
+import ./helpers { layout_of, puzzle_of, samples_of }
 import ./model
-
-fn samples_of(text: Str, count: Size) -> List<Layout> {
-  sampled = puzzle_of(text)
-  swept = Diagram(sampled)
-  best_layouts(sampled, swept, Census.of(swept), count)
-}
 
 fn expect_all_samples(case: model.Case) {
   expected = case.layouts()

@@ -1,26 +1,26 @@
 // Runs the sweeps that a puzzle's report needs. It may take more than one to say why there's no
 // layout, or which way a square leans.
-import big { Nat }
 import tasks
 import ./areas
+import ./cause { Cause, Hint }
 import ./census { Census }
 import ./diagram { Diagram }
 import ./grid { Position }
 import ./layout { Layout, word_fits_marks }
 import ./lean { Lean }
 import ./puzzle { Puzzle }
-import ./report
+import ./report { Report, Summary }
 import ./samples
 
-pub data Findings {
-  report: Text,
-  has_layout: Bool,
-  total: Nat = Nat.zero(),
-  first_sample: Layout? = none,
-}
+// What one sweep was run for, or else its hint on why there's no layout.
+type Swept<T> = found(T) | no_layout(Hint)
 
-// A sweep needed too much memory. `fallback` is a report that can be given all the same.
-pub data OutOfMemory { fallback: Findings? = none }
+// A sweep needed too much memory. `fallback` is a hint that can be given all the same.
+pub data OutOfMemory { fallback: Hint? = none }
+
+spec fn is_possible(puzzle: Puzzle) -> Bool {
+  any layout: Layout { layout.keeps_promises(puzzle) }
+}
 
 // Whether some layout has at most this many areas, and keeps all of the puzzle's other limits.
 spec fn is_enough(puzzle: Puzzle, count: Int) -> Bool {
@@ -38,18 +38,29 @@ spec fn needs_clues(puzzle: Puzzle, count: Int) -> Bool {
   census.is_fewest_clues(count, puzzle.with_any_clues_and_areas())
 }
 
-// If only max-areas stands in the way, the report gives the fewest areas of any layout. If every
+// If only max-areas stands in the way, the cause gives the fewest areas of any layout. If every
 // layout has more clue squares than are allowed, it gives the fewest of those.
-spec fn names_the_limit(text: Str, puzzle: Puzzle) -> Bool {
+spec fn names_the_limit(cause: Cause, puzzle: Puzzle) -> Bool {
   every fewest: Size {
     (if puzzle.limits.max_areas is some(most) and fewest > most and is_fewest(puzzle, fewest) {
-      if report.no_layouts(:too_many_areas(fewest, most)) returns expected { text == expected }
+      cause == :too_many_areas(fewest, most)
     })
       and if puzzle.limits.clues.most is some(most)
           and fewest > most
           and needs_clues(puzzle, fewest) {
-            if report.no_layouts(:too_few_clues(fewest, most)) returns expected { text == expected }
+            cause == :too_few_clues(fewest, most)
           }
+  }
+}
+
+// Neither limit is blamed wrongly, or with a wrong number.
+spec fn blames_fairly(cause: Cause, puzzle: Puzzle) -> Bool {
+  match cause {
+    :too_many_areas(fewest, most) =>
+      puzzle.limits.max_areas == most and fewest > most and is_fewest(puzzle, fewest)
+    :too_few_clues(fewest, most) =>
+      puzzle.limits.clues.most == most and fewest > most and needs_clues(puzzle, fewest)
+    else => true
   }
 }
 
@@ -60,15 +71,10 @@ pub fn findings(
   sample_count: Size,
   asked: Position? = none,
   memory: Int = Int.max_value(),
-) -> Findings {
+) -> Report {
   // A puzzle that can be laid out is never called impossible, or the other way around.
-  claim if succeeds {
-    result.has_layout == any layout: Layout { layout.keeps_promises(puzzle) }
-  }
-
-  claim if fails OutOfMemory { fallback: some(_) } {
-    every layout: Layout { not layout.keeps_promises(puzzle) }
-  }
+  claim if succeeds { result.has_layout() == is_possible(puzzle) }
+  claim if fails OutOfMemory { fallback: some(_) } { not is_possible(puzzle) }
 
   // An answer of the wrong length costs no sweep, wherever it is and however large the grid.
   spec lengths = puzzle.limits.word_length
@@ -79,21 +85,21 @@ pub fn findings(
   // Of several such answers, the report names the first.
   claim if puzzle.answers.first_where(answer => not lengths.includes(answer.letters.size))
       is some(first) {
-    succeeds and result.report == report.no_layouts(:wrong_length(first))
+    succeeds and result == :no_layout(:wrong_length(first))
   }
 
-  claim if succeeds { names_the_limit(result.report, puzzle) }
+  claim if succeeds and result is :no_layout(cause) {
+    blames_fairly(cause, puzzle) and names_the_limit(cause, puzzle)
+  }
 
-  // The report on a square is the first sweep's, with a line that's right for the legal layouts.
-  claim if succeeds and asked is some(at) and result.has_layout {
-    if sweep(puzzle, sample_count) returns plain {
-      any lean: Lean {
-        lean.at == at
-          and lean.is_right_for(puzzle)
-          and report.with_lean(plain.report, lean) returns _
-          and result.report == report.with_lean(plain.report, lean)
-      }
-    }
+  // A square that's asked about gets a lean that's right for the legal layouts.
+  claim if succeeds and result is :counted(_, lean) {
+    lean?.at == asked and if lean is some(known) { known.is_right_for(puzzle) }
+  }
+
+  // The rest of the report is the first sweep's, which knows nothing of that square.
+  claim if succeeds and result is :counted(summary, _) {
+    if summarize(puzzle, sample_count) returns plain { plain == :found(summary) }
   }
 
   for answer in puzzle.answers {
@@ -103,48 +109,36 @@ pub fn findings(
       word_fits_marks(layout, loose, answer)
     }
 
-    return Findings { report: report.no_layouts(:wrong_length(answer)), has_layout: false }
+    return :no_layout(:wrong_length(answer))
   }
 
-  var found = within_memory(memory, () => sweep(puzzle, sample_count))
-  if not found.has_layout { return explained(puzzle, found, memory) }
-
-  if asked is some(at) {
-    lean = within_memory(memory, () => Lean.of(puzzle, at, found.total))
-    found.report = report.with_lean(take found.report, lean)
-  }
-
-  found
-}
-
-// Names the limit that leaves no layout, if that's max-areas or clues. `first` only has a hint.
-fn explained(puzzle: Puzzle, take first: Findings, memory: Int) -> Findings {
-  proved require every layout: Layout { not layout.keeps_promises(puzzle) }
-  proved require not first.has_layout
-  claim if succeeds {
-    not result.has_layout and names_the_limit(result.report, puzzle)
-  }
-
-  // Neither limit is ever blamed wrongly, or with a wrong number.
-  claim before report.no_layouts(cause) {
-    match cause {
-      :too_many_areas(fewest, most) =>
-        puzzle.limits.max_areas == most and fewest > most and is_fewest(puzzle, fewest)
-      :too_few_clues(fewest, most) =>
-        puzzle.limits.clues.most == most and fewest > most and needs_clues(puzzle, fewest)
-      else => true
+  match within_memory(memory, () => summarize(puzzle, sample_count)) {
+    :no_layout(hint) => :no_layout(explained(puzzle, hint, memory))
+    :found(summary) => {
+      at = asked else return :counted(summary, none)
+      lean = within_memory(memory, () => Lean.of(puzzle, at, summary.total))
+      :counted(summary, lean)
     }
   }
+}
 
-  var hint = first
+// Names the limit that leaves no layout, if that's max-areas or clues.
+fn explained(puzzle: Puzzle, first: Hint, memory: Int) -> Cause {
+  proved require not is_possible(puzzle)
+  claim if succeeds {
+    blames_fairly(result, puzzle) and names_the_limit(result, puzzle)
+  }
+
+  var hint: Hint = first
   if puzzle.limits.max_areas is some(allowed) {
-    hint = within_memory(memory, () => sweep(puzzle.with_max_areas(none), 1)) catch _ {
+    swept = within_memory(memory, () => best_layout(puzzle.with_max_areas(none))) catch _ {
       // Finding the fewest clue squares would take an even larger sweep.
       fail OutOfMemory { fallback: if puzzle.limits.clues.most is none { none } else { hint } }
     }
 
-    if hint.first_sample is some(sample) {
-      return within_memory(memory, () => blame_areas(puzzle, allowed, sample))
+    match swept {
+      :found(sample) => return within_memory(memory, () => blame_areas(puzzle, allowed, sample))
+      :no_layout(looser) => hint = looser
     }
   }
 
@@ -153,14 +147,7 @@ fn explained(puzzle: Puzzle, take first: Findings, memory: Int) -> Findings {
     fail OutOfMemory { fallback: hint }
   }
 
-  if needed is some(fewest) and fewest > allowed {
-    return Findings {
-      report: report.no_layouts(:too_few_clues(fewest, allowed)),
-      has_layout: false,
-    }
-  }
-
-  hint
+  if needed is some(fewest) and fewest > allowed { :too_few_clues(fewest, allowed) } else { hint }
 }
 
 // A wide grid can need more memory than any machine has, and its size alone doesn't tell.
@@ -171,35 +158,47 @@ fn within_memory<R: Copy + Owned>(memory: Int, work: concurrent fn() -> R) -> R 
   }
 }
 
-fn sweep(puzzle: Puzzle, sample_count: Size) -> Findings {
-  claim result.has_layout == any layout: Layout { layout.keeps_promises(puzzle) }
-  claim census.is_total(result.total.value(), puzzle)
-  claim match result.first_sample {
-    some(sample) => sample.keeps_promises(puzzle)
-    none => sample_count == 0 or not result.has_layout
-  }
+fn summarize(puzzle: Puzzle, sample_count: Size) -> Swept<Summary> {
+  claim (result is :found(_)) == is_possible(puzzle)
+  claim if result is :found(summary) { census.is_total(summary.total.value(), puzzle) }
 
   diagram = Diagram(puzzle)
   census = Census.of(diagram)
   proof census.has_a_layout_behind_it(puzzle)
-  offered = samples.best_layouts(puzzle, diagram, census, sample_count)
-  Findings {
-    report: report.text(puzzle, diagram, census, offered),
-    has_layout: not census.by_clues.is_empty(),
-    total: census.total(),
-    first_sample: offered.first(),
+  if census.by_clues.is_empty() { return :no_layout(cause.hint_from(puzzle, diagram)) }
+  :found(Summary.of(puzzle, census, samples.best_layouts(puzzle, diagram, census, sample_count)))
+}
+
+fn best_layout(puzzle: Puzzle) -> Swept<Layout> {
+  claim match result {
+    :found(sample) => sample.keeps_promises(puzzle)
+    :no_layout(_) => not is_possible(puzzle)
+  }
+
+  diagram = Diagram(puzzle)
+  match samples.best_layouts(puzzle, diagram, Census.of(diagram), 1).first() {
+    some(best) => :found(best)
+    none => :no_layout(cause.hint_from(puzzle, diagram))
   }
 }
 
+fn has_layout(puzzle: Puzzle) -> Bool {
+  claim result == is_possible(puzzle)
+
+  census = Census.of(Diagram(puzzle))
+  proof census.has_a_layout_behind_it(puzzle)
+  not census.by_clues.is_empty()
+}
+
 // The sample keeps every limit but max-areas, which no layout does.
-fn blame_areas(puzzle: Puzzle, allowed: Size, sample: Layout) -> Findings {
+fn blame_areas(puzzle: Puzzle, allowed: Size, sample: Layout) -> Cause {
   proved require puzzle.limits.max_areas == allowed and not is_enough(puzzle, allowed)
   proved require sample.keeps_promises(puzzle.with_max_areas(none))
-  claim not result.has_layout and names_the_limit(result.report, puzzle)
+  claim blames_fairly(result, puzzle) and names_the_limit(result, puzzle)
 
   fewest = fewest_areas(puzzle, allowed, areas.count(sample.squares))
   prove sample.keeps_promises(puzzle.with_any_clues_and_areas())
-  Findings { report: report.no_layouts(:too_many_areas(fewest, allowed)), has_layout: false }
+  :too_many_areas(fewest, allowed)
 }
 
 // Returns the lowest max-areas that leaves a layout, given one that doesn't and one that does.
@@ -213,7 +212,7 @@ fn fewest_areas(puzzle: Puzzle, too_few: Size, enough: Size) -> Size {
 
     // A looser limit costs more memory, so this never tries one that's far above the answer.
     limit = min((low + high) / 2, max(2 * low, 1))
-    if sweep(puzzle.with_max_areas(limit), 0).has_layout { high = limit } else { low = limit }
+    if has_layout(puzzle.with_max_areas(limit)) { high = limit } else { low = limit }
   }
 
   high

@@ -1,19 +1,23 @@
 import ./helpers { puzzle_of }
 import ./model { Case }
 
-fn refusal(fewest: Int, allowed: Int) -> Findings {
-  cause = "The letters fall into at least {fewest} separate areas, and max-areas is {allowed}."
-  Findings { report: "Legal layouts: 0\n{cause}\n", has_layout: false }
+fn report_on(written: Str, sample_count: Size) -> Text {
+  findings(puzzle_of(written), sample_count).text()
+}
+
+fn too_many_areas(fewest: Int, most: Int) -> Text {
+  "Legal layouts: 0\n"
+    + "The letters fall into at least {fewest} separate areas, and max-areas is {most}.\n"
 }
 
 test "the first answer in the file that's too long or too short is named" {
-  expect findings(puzzle_of("length 4..|across 1 2 SOL|...."), 1).report
+  expect report_on("length 4..|across 1 2 SOL|....", 1)
     == "Legal layouts: 0\nSOL has 3 letters, which isn't an allowed length.\n"
 
   (first, second) = each(("SOMMAR", "ÖL"), ("ÖL", "SOMMAR"))
   written = "length 3..5|across 2 2 SOL|down 90 99 {first}|across 4 2 {second}|"
     + "{".".repeat(99)}|".repeat(99)
-  expect findings(puzzle_of(written), 1).report
+  expect report_on(written, 1)
     == "Legal layouts: 0\n{first} has {first.char_count()} letters, which isn't an allowed length.\n"
 }
 
@@ -21,7 +25,7 @@ test "every limit below the model's fewest areas is told that number" (seed: Int
   case = model.random_case(seed)
   fewest = case.layouts().map(found => found.areas).min() else return
   for most_areas in 1..fewest {
-    expect findings(puzzle_of(Case { ..case, most_areas }.file()), 0) == refusal(fewest, most_areas)
+    expect report_on(Case { ..case, most_areas }.file(), 0) == too_many_areas(fewest, most_areas)
   }
 
   expect fewest == 0 or fewest_areas(puzzle_of(case.file()), 0, 20) == fewest
@@ -38,13 +42,13 @@ test "clues is blamed exactly if its top is below the model's fewest clue square
   needed = loose.layouts().map(found => found.clues).min()
   for most_clues in 0..=(needed else 10) + 1 {
     limited = Case { ..case, fewest_clues: min(case.fewest_clues, most_clues), most_clues }
-    found = findings(puzzle_of(limited.file()), 0)
+    shown = report_on(limited.file(), 0)
     if needed is some(fewest) and fewest > most_clues {
       squares = if fewest == 1 { "1 clue square" } else { "{fewest} clue squares" }
       cause = "A layout needs at least {squares}, and clues allows at most {most_clues}."
-      expect found == Findings { report: "Legal layouts: 0\n{cause}\n", has_layout: false }
+      expect shown == "Legal layouts: 0\n{cause}\n"
     } else {
-      expect not found.report.contains("clues allows")
+      expect not shown.contains("clues allows")
     }
   }
 }
@@ -59,14 +63,14 @@ test "with no layout either way, the report is what it would be without the limi
 
 test "the fewest areas may be far above the limit, and depend on the other limits" {
   strip = "max-areas 2|length 2..3|{".".repeat(400)}"
-  expect findings(puzzle_of(strip), 1) == refusal(100, 2)
-  expect findings(puzzle_of("clues 120..|{strip}"), 1) == refusal(119, 2)
+  expect report_on(strip, 1) == too_many_areas(100, 2)
+  expect report_on("clues 120..|{strip}", 1) == too_many_areas(119, 2)
 }
 
 test "the best sample needn't have the fewest areas" {
   written = "length 2..3|#....|.....|.....|....."
-  expect findings(puzzle_of(written), 1).report.contains(", 3 separate areas\n")
-  expect findings(puzzle_of("max-areas 1|{written}"), 1) == refusal(2, 1)
+  expect report_on(written, 1).contains(", 3 separate areas\n")
+  expect report_on("max-areas 1|{written}", 1) == too_many_areas(2, 1)
 }
 
 test "asking about a square adds a line under the total, and changes nothing else" (seed: Int) {
@@ -75,7 +79,7 @@ test "asking about a square adds a line under the total, and changes nothing els
   layouts = case.layouts()
   plain = findings(given, 3)
   for (row, column) in case.open_cells() {
-    var lines = plain.report.lines().map(line => "{line}\n")
+    var lines = plain.text().lines().map(line => "{line}\n")
     if not layouts.is_empty() {
       (symbol, percent, is_forced) = model.lean(layouts, (row, column))
       kind = if symbol == '?' { "clue square" } else { "letter" }
@@ -84,7 +88,7 @@ test "asking about a square adds a line under the total, and changes nothing els
       lines.insert(1, "Row {row + 1}, column {column + 1} is a {kind} in {share} of {ending}.\n")
     }
 
-    expect findings(given, 3, Position { row, column })
-      == Findings { ..plain, report: lines.join("") }
+    asked = findings(given, 3, Position { row, column })
+    expect asked.text() == lines.join("") and asked.has_layout() == plain.has_layout()
   }
 }
