@@ -113,8 +113,8 @@ fn main() -> u8 {
     return complain(exit_bad_input, mistake.message)
   }
 
-  report = study.findings(puzzle, options.samples, asked, options.memory * megabyte) catch stop {
-    :no_layout(stop.fallback else return complain(exit_too_large, out_of_memory(options.memory)))
+  report = study.findings(puzzle, options.samples, asked, options.memory * megabyte) catch _ {
+    return complain(exit_too_large, out_of_memory(options.memory))
   }
 
   io.with_stdout(write => write(report.text())) catch e {

@@ -15,8 +15,8 @@ import ./samples
 // What one sweep was run for, or else its hint on why there's no layout.
 type Swept<T> = found(T) | no_layout(Hint)
 
-// A sweep needed too much memory. `fallback` is a hint that can be given all the same.
-pub data OutOfMemory { fallback: Hint? = none }
+// A sweep needed too much memory, and there's no report without it.
+pub data OutOfMemory {}
 
 spec fn is_possible(puzzle: Puzzle) -> Bool {
   any layout: Layout { layout.keeps_promises(puzzle) }
@@ -64,6 +64,11 @@ spec fn blames_fairly(cause: Cause, puzzle: Puzzle) -> Bool {
   }
 }
 
+// A hint only takes the place of a limit if a sweep has run out of memory.
+spec fn explains(cause: Cause, puzzle: Puzzle) -> Bool {
+  blames_fairly(cause, puzzle) and (names_the_limit(cause, puzzle) or within_memory failed)
+}
+
 // `asked` is an open square, and the report says which way it leans. Each sweep may use `memory`
 // bytes, and frees them before the next.
 pub fn findings(
@@ -74,7 +79,6 @@ pub fn findings(
 ) -> Report {
   // A puzzle that can be laid out is never called impossible, or the other way around.
   claim if succeeds { result.has_layout() == is_possible(puzzle) }
-  claim if fails OutOfMemory { fallback: some(_) } { not is_possible(puzzle) }
 
   // An answer of the wrong length costs no sweep, wherever it is and however large the grid.
   spec lengths = puzzle.limits.word_length
@@ -88,9 +92,7 @@ pub fn findings(
     succeeds and result == :no_layout(:wrong_length(first))
   }
 
-  claim if succeeds and result is :no_layout(cause) {
-    blames_fairly(cause, puzzle) and names_the_limit(cause, puzzle)
-  }
+  claim if succeeds and result is :no_layout(cause) { explains(cause, puzzle) }
 
   // A square that's asked about gets a lean that's right for the legal layouts.
   claim if succeeds and result is :counted(_, lean) {
@@ -113,7 +115,7 @@ pub fn findings(
   }
 
   match within_memory(memory, () => summarize(puzzle, sample_count)) {
-    :no_layout(hint) => :no_layout(explained(puzzle, hint, memory))
+    :no_layout(hint) => :no_layout(blame_areas_or_clues(puzzle, hint, memory))
     :found(summary) => {
       at = asked else return :counted(summary, none)
       lean = within_memory(memory, () => Lean.of(puzzle, at, summary.total))
@@ -122,32 +124,51 @@ pub fn findings(
   }
 }
 
-// Names the limit that leaves no layout, if that's max-areas or clues.
-fn explained(puzzle: Puzzle, first: Hint, memory: Int) -> Cause {
+// Finds out whether the puzzle would have a layout without max-areas, and blames accordingly.
+fn blame_areas_or_clues(puzzle: Puzzle, hint: Hint, memory: Int) -> Cause {
   proved require not is_possible(puzzle)
+  claim if succeeds { explains(result, puzzle) }
+
+  most_areas = puzzle.limits.max_areas else return blame_clues(puzzle, hint, memory)
+  with_any_areas = within_memory(memory, () => best_layout(puzzle.with_max_areas(none))) catch e {
+    if puzzle.limits.clues.most is none { fail e }
+
+    // Either limit may be the cause, and blame_clues would run out too, on an even larger sweep.
+    return hint
+  }
+
+  match with_any_areas {
+    :found(sample) => blame_areas(puzzle, most_areas, sample, memory)
+    :no_layout(its_hint) => blame_clues(puzzle, its_hint, memory)
+  }
+}
+
+// The sample keeps every limit but max-areas, which no layout does. This fails if memory runs out.
+fn blame_areas(puzzle: Puzzle, most_areas: Size, sample: Layout, memory: Int) -> Cause {
+  proved require puzzle.limits.max_areas == most_areas and not is_enough(puzzle, most_areas)
+  proved require sample.keeps_promises(puzzle.with_max_areas(none))
   claim if succeeds {
     blames_fairly(result, puzzle) and names_the_limit(result, puzzle)
   }
 
-  var hint: Hint = first
-  if puzzle.limits.max_areas is some(allowed) {
-    swept = within_memory(memory, () => best_layout(puzzle.with_max_areas(none))) catch _ {
-      // Finding the fewest clue squares would take an even larger sweep.
-      fail OutOfMemory { fallback: if puzzle.limits.clues.most is none { none } else { hint } }
-    }
+  fewest =
+    within_memory(memory, () => fewest_areas(puzzle, most_areas, areas.count(sample.squares)))
+  prove sample.keeps_promises(puzzle.with_any_clues_and_areas())
+  :too_many_areas(fewest, most_areas)
+}
 
-    match swept {
-      :found(sample) => return within_memory(memory, () => blame_areas(puzzle, allowed, sample))
-      :no_layout(looser) => hint = looser
-    }
+// Returns the hint if `clues` isn't too low, or if memory runs out before that's known.
+fn blame_clues(puzzle: Puzzle, hint: Hint, memory: Int) -> Cause {
+  proved require not is_possible(puzzle.with_max_areas(none))
+  claim explains(result, puzzle)
+
+  most_clues = puzzle.limits.clues.most else return hint
+  needed = within_memory(memory, () => fewest_clues(puzzle)) catch _ { return hint }
+  if needed is some(fewest) and fewest > most_clues {
+    :too_few_clues(fewest, most_clues)
+  } else {
+    hint
   }
-
-  allowed = puzzle.limits.clues.most else return hint
-  needed = within_memory(memory, () => fewest_clues(puzzle)) catch _ {
-    fail OutOfMemory { fallback: hint }
-  }
-
-  if needed is some(fewest) and fewest > allowed { :too_few_clues(fewest, allowed) } else { hint }
 }
 
 // A wide grid can need more memory than any machine has, and its size alone doesn't tell.
@@ -188,17 +209,6 @@ fn has_layout(puzzle: Puzzle) -> Bool {
   census = Census.of(Diagram(puzzle))
   proof census.has_a_layout_behind_it(puzzle)
   not census.by_clues.is_empty()
-}
-
-// The sample keeps every limit but max-areas, which no layout does.
-fn blame_areas(puzzle: Puzzle, allowed: Size, sample: Layout) -> Cause {
-  proved require puzzle.limits.max_areas == allowed and not is_enough(puzzle, allowed)
-  proved require sample.keeps_promises(puzzle.with_max_areas(none))
-  claim blames_fairly(result, puzzle) and names_the_limit(result, puzzle)
-
-  fewest = fewest_areas(puzzle, allowed, areas.count(sample.squares))
-  prove sample.keeps_promises(puzzle.with_any_clues_and_areas())
-  :too_many_areas(fewest, allowed)
 }
 
 // Returns the lowest max-areas that leaves a layout, given one that doesn't and one that does.
