@@ -3,6 +3,10 @@
 // The sweep's cost grows steeply with the number of columns that have open squares, and the rules
 // treat across and down alike. So a grid is swept on its side if that's cheaper, and in the sweep's
 // modules "row", "column", "across" and "down" are as the sweep sees them.
+//
+// The route has a *stop* for each square, and a *stop index* numbers those from 0. A *leg* is a
+// stop, and those directly after it in its row that leave no choice. The sweep takes a whole leg at
+// once, so that the picture and the fixed squares cost little. A *step* numbers the legs from 0.
 import ./grid { Direction, Grid, Position, Square }
 import ./puzzle { Mark, Puzzle, allows }
 
@@ -77,10 +81,10 @@ pub fn plan(puzzle: Puzzle) -> List<Stop> {
 
   var stops = List<Stop>()
   for row in 0..rows {
-    invariant stops.size == step_at(puzzle, row, 0) and begins_route(stops, puzzle)
+    invariant stops.size == stop_index_at(puzzle, row, 0) and begins_route(stops, puzzle)
 
     for column in 0..columns {
-      invariant stops.size == step_at(puzzle, row, column) and begins_route(stops, puzzle)
+      invariant stops.size == stop_index_at(puzzle, row, column) and begins_route(stops, puzzle)
 
       position = Position { row: 0, column: 0 }.moved(down, row).moved(across, column)
       stops.push(Stop {
@@ -101,15 +105,15 @@ pub fn plan(puzzle: Puzzle) -> List<Stop> {
 // A stop reveals up to two singles, and a leg's have to fit in a byte, which keeps links small.
 const longest_leg = 127
 
-// A leg is a stop, and those directly after it in its row that leave no choice. The sweep takes a
-// leg in one step, so that the picture and the fixed squares cost little. This returns the stop at
-// which each leg starts, and then the number of stops.
+// Returns the stop index at which each leg starts, and then the number of stops.
 pub fn leg_starts(stops: [Stop]) -> List<Size> {
   claim are_leg_starts(result, stops)
 
   var starts = List<Size>()
-  for step, stop in stops {
-    if step == 0 or stop.column % longest_leg == 0 or stop.choices.size > 1 { starts.push(step) }
+  for stop_index, stop in stops {
+    if stop_index == 0 or stop.column % longest_leg == 0 or stop.choices.size > 1 {
+      starts.push(stop_index)
+    }
   }
 
   starts + [stops.size]

@@ -175,7 +175,8 @@ proof fn legal_square(view: View, row: Int, column: Int) {
   prove not view.is_stray(row - 1, column) and not view.is_stray(row - 2, column)
 }
 
-// This and the next are the step: the frontier still stands for the layout, or is right to refuse.
+// By this and the next, the frontier still stands for the layout after one more square, or is right
+// to refuse it.
 pub proof fn places_letter(before: Frontier, view: View, stop: Stop, row: Int) {
   require view.layout.keeps_marks(view.puzzle), stop.fits(view.puzzle), row == stop.row(view.puzzle)
   require before.stands_for(view, row, stop.column), view.is_letter(row, stop.column)

@@ -50,7 +50,7 @@ proof fn has_leg(course: Course, step: Int) {
   spec start = course.leg_starts[step]
   spec end = course.leg_starts[step + 1]
   claim start < end <= course.stops.size and course.leg(step) == course.stops[start..end]
-  claim every at in start + 1..end { course.stops[at].choices.size == 1 }
+  claim every stop_index in start + 1..end { course.stops[stop_index].choices.size == 1 }
 }
 
 pub proof fn legs_start_apart(course: Course, later: Int) {
@@ -70,15 +70,15 @@ proof fn starts_a_leg(course: Course, at: Position) {
   }
 
   route.visits(course.stops, course.puzzle, row, column)
-  start = route.step_at(course.puzzle, row, column)
+  start = route.stop_index_at(course.puzzle, row, column)
   prove course.stops[start].choices.has(:clue) and course.stops[start].choices.has(:letter)
   prove course.leg_starts.has(start)
   if course.leg_starts.find(start) is some(step) { has_leg(course, step) }
 }
 
-proof fn has_choice(course: Course, layout: Layout, at: Int) {
-  require course.is_valid(), layout.keeps_marks(course.puzzle), 0 <= at < course.stops.size
-  claim course.stops[at].choices.has(course.squares_of(layout)[at])
+proof fn has_choice(course: Course, layout: Layout, stop_index: Int) {
+  require course.is_valid(), layout.keeps_marks(course.puzzle), 0 <= stop_index < course.stops.size
+  claim course.stops[stop_index].choices.has(course.squares_of(layout)[stop_index])
 
   unfold course.is_valid()
 }

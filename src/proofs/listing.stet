@@ -32,10 +32,10 @@ proof fn extended_count(paths: [List<Square>], square: Square, start: [Square], 
 }
 
 // The square at this stop: the path's if a leg starts there, and otherwise the only choice.
-spec fn Course.square_at(self, path: [Square], at: Int) -> Square {
+spec fn Course.square_at(self, path: [Square], stop_index: Int) -> Square {
   opaque
-  stop = @stops.get(at) else return :picture
-  step = @leg_starts.find_where(start => start == at) else return stop.choices[0]
+  stop = @stops.get(stop_index) else return :picture
+  step = @leg_starts.find_where(start => start == stop_index) else return stop.choices[0]
   path.get(step) else :picture
 }
 
@@ -43,7 +43,7 @@ pub spec fn Course.layout_of(self, path: [Square]) -> Layout {
   Layout {
     squares: @puzzle.marks.tabulated((y, x) => {
       (row, column) = if heading(@puzzle) == :across { (y, x) } else { (x, y) }
-      @square_at(path, route.step_at(@puzzle, row, column))
+      @square_at(path, route.stop_index_at(@puzzle, row, column))
     }),
   }
 }
@@ -66,18 +66,19 @@ proof fn square_at_start(course: Course, path: [Square], step: Int) {
   claim course.square_at(path, course.leg_starts[step]) == path[step]
 }
 
-proof fn square_is_a_choice(course: Course, path: [Square], at: Int) {
-  require course.is_valid(), course.accepts(path), 0 <= at < course.stops.size
-  claim course.stops[at].choices.has(course.square_at(path, at))
+proof fn square_is_a_choice(course: Course, path: [Square], stop_index: Int) {
+  require course.is_valid(), course.accepts(path), 0 <= stop_index < course.stops.size
+  claim course.stops[stop_index].choices.has(course.square_at(path, stop_index))
 
   keeps_to_choices(course, path)
 }
 
-proof fn square_of_layout(course: Course, layout: Layout, at: Int) {
-  require course.is_valid(), layout.keeps_marks(course.puzzle), 0 <= at < course.stops.size
-  claim course.square_at(course.path_of(layout), at) == course.squares_of(layout)[at]
+proof fn square_of_layout(course: Course, layout: Layout, stop_index: Int) {
+  require course.is_valid(), layout.keeps_marks(course.puzzle), 0 <= stop_index < course.stops.size
+  claim course.square_at(course.path_of(layout), stop_index)
+    == course.squares_of(layout)[stop_index]
 
-  has_choice(course, layout, at)
+  has_choice(course, layout, stop_index)
 }
 
 proof fn square_of_path(course: Course, path: [Square], row: Int, column: Int) {
@@ -85,7 +86,7 @@ proof fn square_of_path(course: Course, path: [Square], row: Int, column: Int) {
   require 0 <= row <= last_row(course.puzzle), 0 <= column <= last_column(course.puzzle)
 
   spec is_inside = row < last_row(course.puzzle) and column < last_column(course.puzzle)
-  spec square = course.square_at(path, route.step_at(course.puzzle, row, column))
+  spec square = course.square_at(path, route.stop_index_at(course.puzzle, row, column))
   claim course.layout_of(path).square(heading(course.puzzle), row, column)
     == if is_inside { square } else { :picture }
 }
@@ -108,15 +109,15 @@ pub proof fn path_has_layout(course: Course, path: [Square]) {
   } by {
     route.visits(course.stops, course.puzzle, row, column)
     square_of_path(course, path, row, column)
-    square_is_a_choice(course, path, route.step_at(course.puzzle, row, column))
+    square_is_a_choice(course, path, route.stop_index_at(course.puzzle, row, column))
   }
 
   prove layout.keeps_marks(course.puzzle)
-  prove every at, stop in course.stops {
-    course.squares_of(layout)[at] == course.square_at(path, at)
+  prove every stop_index, stop in course.stops {
+    course.squares_of(layout)[stop_index] == course.square_at(path, stop_index)
   } by {
     square_of_path(course, path, stop.row(course.puzzle), stop.column)
-    square_is_a_choice(course, path, at)
+    square_is_a_choice(course, path, stop_index)
   }
 
   prove every step, square in path { course.path_of(layout)[step] == square } by {
@@ -139,7 +140,7 @@ pub proof fn layout_has_path(course: Course, layout: Layout) {
   } by {
     (row, column) = if heading(course.puzzle) == :across { (y, x) } else { (x, y) }
     route.visits(course.stops, course.puzzle, row, column)
-    square_of_layout(course, layout, route.step_at(course.puzzle, row, column))
+    square_of_layout(course, layout, route.stop_index_at(course.puzzle, row, column))
   }
 }
 

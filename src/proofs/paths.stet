@@ -76,18 +76,18 @@ spec fn Course.trace_of(self, layout: Layout) -> Trace {
 }
 
 // Whether the frontier has the layout's pieces, or else areas aren't limited.
-spec fn Progress.has_pieces_at(self, traced: Trace, step: Int, column: Int) -> Bool {
+spec fn Progress.has_pieces_at(self, traced: Trace, stop_index: Int, column: Int) -> Bool {
   most = traced.puzzle.limits.max_areas else return @frontier.pieces is none
-  @frontier.pieces is some(tracked) and tracked.stands_for(traced, most, step, column)
+  @frontier.pieces is some(tracked) and tracked.stands_for(traced, most, stop_index, column)
 }
 
 // Whether the sweep of a layout gets to this square as it should, or has been right to refuse it.
 spec fn Course.is_right_at(self, layout: Layout, row: Int, column: Int) -> Bool {
   view = View { layout, puzzle: @puzzle }
-  step = route.step_at(@puzzle, row, column)
-  0 <= step <= @stops.size and match @sweep_stops(@squares_of(layout)[..step]) {
+  stop_index = route.stop_index_at(@puzzle, row, column)
+  0 <= stop_index <= @stops.size and match @sweep_stops(@squares_of(layout)[..stop_index]) {
     some(swept) =>
-      swept.is_at(view, row, column) and swept.has_pieces_at(@trace_of(layout), step, column)
+      swept.is_at(view, row, column) and swept.has_pieces_at(@trace_of(layout), stop_index, column)
     none => not (view.is_legal() and layout.keeps_area_limit(@puzzle.limits))
   }
 }
@@ -117,22 +117,23 @@ proof fn sweeps_square(course: Course, layout: Layout, row: Int, column: Int) {
   claim course.is_right_at(layout, row, column + 1)
 
   view = View { layout, puzzle: course.puzzle }
-  (squares, step) = (course.squares_of(layout), route.step_at(course.puzzle, row, column))
+  (squares, stop_index) =
+    (course.squares_of(layout), route.stop_index_at(course.puzzle, row, column))
   route.visits(course.stops, course.puzzle, row, column)
-  prove course.stops[step].choices.has(squares[step])
-  if course.sweep_stops(squares[..step]) is some(before) {
-    if squares[step] == :letter {
-      frontier.places_letter(before.frontier, view, course.stops[step], row)
+  prove course.stops[stop_index].choices.has(squares[stop_index])
+  if course.sweep_stops(squares[..stop_index]) is some(before) {
+    if squares[stop_index] == :letter {
+      frontier.places_letter(before.frontier, view, course.stops[stop_index], row)
     } else {
-      frontier.places_other(before.frontier, view, course.stops[step], row)
+      frontier.places_other(before.frontier, view, course.stops[stop_index], row)
     }
 
     if before.frontier.pieces is some(tracked) and course.puzzle.limits.max_areas is some(most) {
-      course.trace_of(layout).has_stop(step)
-      pieces.places(tracked, course.trace_of(layout), most, squares[step], step)
+      course.trace_of(layout).has_stop(stop_index)
+      pieces.places(tracked, course.trace_of(layout), most, squares[stop_index], stop_index)
     }
 
-    if course.sweep_stops(squares[..step + 1]) is some(after) {
+    if course.sweep_stops(squares[..stop_index + 1]) is some(after) {
       adds_square(before, after, layout, heading(course.puzzle), row, column)
       prove after.has_totals_at(layout, heading(course.puzzle), row, column + 1)
     }
@@ -158,12 +159,12 @@ proof fn sweeps_to_next_row(course: Course, layout: Layout, row: Int) {
   require course.is_right_at(layout, row, last_column(course.puzzle) + 1)
   claim course.is_right_at(layout, row + 1, 0)
 
-  step = route.step_at(course.puzzle, row + 1, 0)
-  if course.sweep_stops(course.squares_of(layout)[..step]) is some(swept) {
+  stop_index = route.stop_index_at(course.puzzle, row + 1, 0)
+  if course.sweep_stops(course.squares_of(layout)[..stop_index]) is some(swept) {
     frontier.starts_next_row(swept.frontier, View { layout, puzzle: course.puzzle }, row)
     adds_row(swept, layout, heading(course.puzzle), row)
     if swept.frontier.pieces is some(tracked) and course.puzzle.limits.max_areas is some(most) {
-      pieces.starts_next_row(tracked, course.trace_of(layout), most, step)
+      pieces.starts_next_row(tracked, course.trace_of(layout), most, stop_index)
     }
   }
 }

@@ -38,28 +38,34 @@ pub spec fn Pieces.follows(self, before: Pieces, square: Square, stop: Stop) -> 
     and every at in 0..@open.size { @piece(at) == before.piece_after(square, stop.column, at) }
 }
 
-// The step of the latest square in column `at`, when the sweep is at this step and column.
-spec fn latest(trace: Trace, step: Int, column: Int, at: Int) -> Int {
-  step - column + at - if at < column { 0 } else { trace.width() }
+// The stop index of the latest square in column `at`, when the sweep is at this stop and column.
+spec fn latest(trace: Trace, stop_index: Int, column: Int, at: Int) -> Int {
+  stop_index - column + at - if at < column { 0 } else { trace.width() }
 }
 
-spec fn is_right_piece(piece: Size?, trace: Trace, step: Int, column: Int, at: Int) -> Bool {
-  square = latest(trace, step, column, at)
+spec fn is_right_piece(piece: Size?, trace: Trace, stop_index: Int, column: Int, at: Int) -> Bool {
+  square = latest(trace, stop_index, column, at)
   name = piece else return not trace.is_letter(square)
   trace.is_letter(square)
     and name < trace.width()
-    and latest(trace, step, column, name) == trace.newest(step, square)
+    and latest(trace, stop_index, column, name) == trace.newest(stop_index, square)
 }
 
-// Whether these are the layout's pieces just before this step, with the limit kept so far.
-pub spec fn Pieces.stands_for(self, trace: Trace, max_areas: Int, step: Int, column: Int) -> Bool {
+// Whether these are the layout's pieces just before this stop, with the limit kept so far.
+pub spec fn Pieces.stands_for(
+  self,
+  trace: Trace,
+  max_areas: Int,
+  stop_index: Int,
+  column: Int,
+) -> Bool {
   opaque
-  (spare, steps_left) =
-    (max_areas - trace.ends_before(step - trace.width()), trace.stops.size - step)
+  (spare, stops_left) =
+    (max_areas - trace.ends_before(stop_index - trace.width()), trace.stops.size - stop_index)
   @open.size == trace.width()
     and spare >= 0
-    and min(@spare, steps_left) == min(spare, steps_left)
-    and every at in 0..@open.size { is_right_piece(@piece(at), trace, step, column, at) }
+    and min(@spare, stops_left) == min(spare, stops_left)
+    and every at in 0..@open.size { is_right_piece(@piece(at), trace, stop_index, column, at) }
 }
 
 pub proof fn starts(blank: Pieces, trace: Trace, max_areas: Int) {
@@ -68,28 +74,28 @@ pub proof fn starts(blank: Pieces, trace: Trace, max_areas: Int) {
 }
 
 // The pieces still stand for the layout after one more square, or are right to refuse it.
-pub proof fn places(before: Pieces, trace: Trace, max_areas: Int, square: Square, step: Int) {
+pub proof fn places(before: Pieces, trace: Trace, max_areas: Int, square: Square, stop_index: Int) {
   require trace.is_valid(),
-    0 <= step < trace.stops.size,
-    (square == :letter) == trace.is_letter(step)
+    0 <= stop_index < trace.stops.size,
+    (square == :letter) == trace.is_letter(stop_index)
 
-  spec stop = trace.stops[step]
+  spec stop = trace.stops[stop_index]
 
-  require before.stands_for(trace, max_areas, step, stop.column)
+  require before.stands_for(trace, max_areas, stop_index, stop.column)
 
   claim if before.refuses(square, stop) { areas.total(trace.squares) > max_areas }
   claim every after: Pieces {
     if after.follows(before, square, stop) {
-      after.stands_for(trace, max_areas, step + 1, stop.column + 1)
+      after.stands_for(trace, max_areas, stop_index + 1, stop.column + 1)
     }
   }
 
-  (column, above) = (stop.column, step - trace.width())
-  trace.has_stop(step)
+  (column, above) = (stop.column, stop_index - trace.width())
+  trace.has_stop(stop_index)
   trace.counts_areas()
-  unfold before.stands_for(trace, max_areas, step, column)
+  unfold before.stands_for(trace, max_areas, stop_index, column)
   prove every at in 0..trace.width() {
-    is_right_piece(before.piece_after(square, column, at), trace, step + 1, column + 1, at)
+    is_right_piece(before.piece_after(square, column, at), trace, stop_index + 1, column + 1, at)
   }
 
   prove before.finished_by(square, column) == Int(trace.ends_area(above))
@@ -102,15 +108,15 @@ pub proof fn places(before: Pieces, trace: Trace, max_areas: Int, square: Square
       trace.ends_before(above + 1) < areas.total(trace.squares) and stop.stops_left > 0
     }
   } by {
-    letter = latest(trace, step + 1, column + 1, at)
+    letter = latest(trace, stop_index + 1, column + 1, at)
     trace.has_row_after(letter)
     trace.ends_later(letter)
   }
 }
 
-pub proof fn starts_next_row(swept: Pieces, trace: Trace, max_areas: Int, step: Int) {
-  require swept.stands_for(trace, max_areas, step, trace.width())
-  claim swept.stands_for(trace, max_areas, step, 0)
+pub proof fn starts_next_row(swept: Pieces, trace: Trace, max_areas: Int, stop_index: Int) {
+  require swept.stands_for(trace, max_areas, stop_index, trace.width())
+  claim swept.stands_for(trace, max_areas, stop_index, 0)
 }
 
 pub proof fn finishes(swept: Pieces, trace: Trace, max_areas: Int) {
@@ -119,8 +125,8 @@ pub proof fn finishes(swept: Pieces, trace: Trace, max_areas: Int) {
 
   trace.counts_areas()
   last_row = trace.stops.size - trace.width()
-  prove every step in last_row..trace.stops.size { not trace.ends_area(step) } by {
-    if trace.is_letter(step) { trace.has_row_after(step) }
+  prove every stop_index in last_row..trace.stops.size { not trace.ends_area(stop_index) } by {
+    if trace.is_letter(stop_index) { trace.has_row_after(stop_index) }
   }
 
   prove trace.ends_before(last_row) == trace.ends_before(trace.stops.size)

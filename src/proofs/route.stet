@@ -17,7 +17,7 @@ pub spec fn last_row(puzzle: Puzzle) -> Int { puzzle.marks.extent(heading(puzzle
 
 pub spec fn last_column(puzzle: Puzzle) -> Int { puzzle.marks.extent(heading(puzzle)) }
 
-pub spec fn step_at(puzzle: Puzzle, row: Int, column: Int) -> Int {
+pub spec fn stop_index_at(puzzle: Puzzle, row: Int, column: Int) -> Int {
   row * (last_column(puzzle) + 1) + column
 }
 
@@ -50,15 +50,15 @@ pub spec fn Stop.fits(self, puzzle: Puzzle) -> Bool {
 }
 
 spec fn begins_route(stops: [Stop], puzzle: Puzzle) -> Bool {
-  every step, stop in stops {
+  every stop_index, stop in stops {
     stop.fits(puzzle)
-      and step == step_at(puzzle, stop.row(puzzle), stop.column)
-      and step + 1 + stop.stops_left == step_at(puzzle, last_row(puzzle) + 1, 0)
+      and stop_index == stop_index_at(puzzle, stop.row(puzzle), stop.column)
+      and stop_index + 1 + stop.stops_left == stop_index_at(puzzle, last_row(puzzle) + 1, 0)
   }
 }
 
 pub spec fn is_route(stops: [Stop], puzzle: Puzzle) -> Bool {
-  begins_route(stops, puzzle) and stops.size == step_at(puzzle, last_row(puzzle) + 1, 0)
+  begins_route(stops, puzzle) and stops.size == stop_index_at(puzzle, last_row(puzzle) + 1, 0)
 }
 
 // Whether no letter can come directly after the room of this square, or of any later one.
@@ -83,8 +83,10 @@ spec fn are_rooms_from(
 pub proof fn visits(stops: [Stop], puzzle: Puzzle, row: Int, column: Int) {
   require is_route(stops, puzzle), 0 <= row <= last_row(puzzle), 0 <= column <= last_column(puzzle)
 
-  spec step = step_at(puzzle, row, column)
-  claim 0 <= step < stops.size and stops[step].row(puzzle) == row and stops[step].column == column
+  spec stop_index = stop_index_at(puzzle, row, column)
+  claim 0 <= stop_index < stops.size
+    and stops[stop_index].row(puzzle) == row
+    and stops[stop_index].column == column
 }
 
 pub proof fn visits_once(stops: [Stop], puzzle: Puzzle) {
@@ -100,7 +102,7 @@ pub spec fn are_leg_starts(starts: [Size], stops: [Stop]) -> Bool {
     and (every later, start in starts {
       every earlier in 0..later { starts[earlier] < start }
     })
-    and every step, stop in stops { stop.choices.size == 1 or starts.has(step) }
+    and every stop_index, stop in stops { stop.choices.size == 1 or starts.has(stop_index) }
 }
 
 // The clue squares at a leg's stops before `end`, apart from its first.
