@@ -82,7 +82,9 @@ pub fn Census.of(diagram: Diagram) -> Census {
   census
 }
 
-// The layouts also agree on the marked squares, which the paths pass over.
+// The layouts also agree on the marked squares, but a path only has those that start a leg. The
+// report never looks them up. They're added so that `agreed` doesn't depend on where the legs
+// start, and `Census.describes` can say what it holds from the layouts alone.
 fn add_marked(edit agreed: Map<Position, Square>, marks: Grid<Mark>) {
   claim has_marked_before(agreed, old agreed, marks, marks.rows.size, 0)
 

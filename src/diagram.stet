@@ -73,7 +73,10 @@ pub fn Diagram.new(puzzle: Puzzle) -> Diagram {
     leg = stops[starts[step]..starts[step + 1]]
     var layer = Layer(leg, nodes)
     next = layer.add_links(leg, nodes, puzzle.limits)
-    if next.is_empty() and not nodes.is_empty() { stuck_at = dead_end(leg, nodes, puzzle.limits) }
+    if next.is_empty() and not nodes.is_empty() {
+      stuck_at = blocking_stop(leg, nodes, puzzle.limits)
+    }
+
     nodes = next
     layers.push(layer)
     spec frontiers = frontiers + [nodes]
@@ -91,14 +94,19 @@ pub fn Diagram.new(puzzle: Puzzle) -> Diagram {
   }
 }
 
-// Given a leg that no path gets through, returns its first stop that none gets past.
-fn dead_end(leg: [Stop], nodes: Map<Frontier, Reach>, limits: Limits) -> Position {
-  passed = List.filled_by(leg.size - 1, index => index + 1).partition_point(size => {
-    var shorter = Layer(leg[..size], nodes)
-    not shorter.add_links(leg[..size], nodes, limits).is_empty()
-  })
-
+// Given a leg that no path gets through, returns its first stop that none gets past. A layer only
+// knows whether a whole leg can be passed, so this tries beginnings of the leg. If one is blocked,
+// so are all the longer ones, and a binary search will do. It runs once in a sweep at most.
+fn blocking_stop(leg: [Stop], nodes: Map<Frontier, Reach>, limits: Limits) -> Position {
+  shorter_sizes = List.filled_by(leg.size - 1, index => index + 1)
+  passed = shorter_sizes.partition_point(size => can_be_passed(leg[..size], nodes, limits))
   leg[passed].position
+}
+
+// Links a layer just to find out, so that the rules and limits are exactly the sweep's.
+fn can_be_passed(leg: [Stop], nodes: Map<Frontier, Reach>, limits: Limits) -> Bool {
+  var trial = Layer(leg, nodes)
+  not trial.add_links(leg, nodes, limits).is_empty()
 }
 
 // Links each of the layer's nodes to the frontiers that can follow it, and returns those.

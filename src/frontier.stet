@@ -61,7 +61,8 @@ pub fn Frontier.after_leg(self, first: Square, leg: [Stop], limits: Limits) -> (
   (swept, singles)
 }
 
-// The same for one square.
+// The same for one square. It wraps `place` because the proofs describe a sweep by calls of it, and
+// they need a function that returns the new frontier, not one that edits the old.
 pub fn Frontier.after(take self, square: Square, stop: Stop, limits: Limits) -> (Frontier, u8)? {
   singles = try @place(square, stop, limits)
   (self, singles)
