@@ -9,6 +9,12 @@ pub spec fn Direction.other(self) -> Direction {
   if self == :across { :down } else { :across }
 }
 
+// Turns a row and a column into the number of a line that runs in this direction, and an index in
+// that line. It also turns those back, since all it does is swap them if the direction is down.
+pub spec fn Direction.orient(self, row: Int, column: Int) -> (Int, Int) {
+  if self == :across { (row, column) } else { (column, row) }
+}
+
 // Rows and columns count from 0. A position may be outside the grid.
 pub data Position { row: Int, column: Int }
 
@@ -43,7 +49,7 @@ pub fn Grid.get<T: Copy>(self, at: Position) -> T? {
 
 // The item at `index` in the row or the column numbered `line`. It's none outside the grid.
 pub spec fn Grid.along<T: Copy>(self, direction: Direction, line: Int, index: Int) -> T? {
-  (row, column) = if direction == :across { (line, index) } else { (index, line) }
+  (row, column) = direction.orient(line, index)
   if 0 <= row < @rows.size and 0 <= column < @width { @rows[row][column] } else { none }
 }
 

@@ -105,7 +105,7 @@ pub proof fn word_fits_marks(layout: Layout, puzzle: Puzzle, answer: Answer) {
 
   if layout.keeps_promises(puzzle) and layout.is_whole_word(answer) {
     (heading, at) = (answer.direction, answer.start)
-    (row, start) = if heading == :across { (at.row, at.column) } else { (at.column, at.row) }
+    (row, start) = heading.orient(at.row, at.column)
     end = start + answer.letters.size
     prove every column in start - 1..=end {
       layout.is_letter(heading, row, column) == (start <= column < end)

@@ -63,12 +63,7 @@ proof fn starts_a_leg(course: Course, at: Position) {
   claim any step in 0..course.leg_count() { course.position(step) == at }
 
   unfold course.is_valid()
-  (row, column) = if heading(course.puzzle) == :across {
-    (at.row, at.column)
-  } else {
-    (at.column, at.row)
-  }
-
+  (row, column) = route.as_swept(course.puzzle, at)
   route.visits(course.stops, course.puzzle, row, column)
   start = route.stop_index_at(course.puzzle, row, column)
   prove course.stops[start].choices.has(:clue) and course.stops[start].choices.has(:letter)

@@ -42,7 +42,7 @@ spec fn Course.square_at(self, path: [Square], stop_index: Int) -> Square {
 pub spec fn Course.layout_of(self, path: [Square]) -> Layout {
   Layout {
     squares: @puzzle.marks.tabulated((y, x) => {
-      (row, column) = if heading(@puzzle) == :across { (y, x) } else { (x, y) }
+      (row, column) = heading(@puzzle).orient(y, x)
       @square_at(path, route.stop_index_at(@puzzle, row, column))
     }),
   }
@@ -138,7 +138,7 @@ pub proof fn layout_has_path(course: Course, layout: Layout) {
   prove every y in 0..layout.squares.rows.size {
     every x in 0..layout.squares.width { again.squares.rows[y][x] == layout.squares.rows[y][x] }
   } by {
-    (row, column) = if heading(course.puzzle) == :across { (y, x) } else { (x, y) }
+    (row, column) = heading(course.puzzle).orient(y, x)
     route.visits(course.stops, course.puzzle, row, column)
     square_of_layout(course, layout, route.stop_index_at(course.puzzle, row, column))
   }

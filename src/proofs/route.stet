@@ -12,6 +12,11 @@ pub spec fn heading(puzzle: Puzzle) -> Direction {
   :down
 }
 
+// The row and the column in which the sweep sees this position of the puzzle's own grid.
+pub spec fn as_swept(puzzle: Puzzle, at: Position) -> (Int, Int) {
+  heading(puzzle).orient(at.row, at.column)
+}
+
 // The last row and the last column are the ones beyond the edge.
 pub spec fn last_row(puzzle: Puzzle) -> Int { puzzle.marks.extent(heading(puzzle).other()) }
 
@@ -31,16 +36,14 @@ pub spec fn may_be_empty_at(puzzle: Puzzle, row: Int, column: Int) -> Bool {
       and mark_at(puzzle, row, column - 1) == :picture)
 }
 
-pub spec fn Stop.row(self, puzzle: Puzzle) -> Int {
-  if heading(puzzle) == :across { @position.row } else { @position.column }
-}
+pub spec fn Stop.row(self, puzzle: Puzzle) -> Int { as_swept(puzzle, @position).0 }
 
 // Whether the stop is in the grid or just beyond it, and all that it says of its square is true.
 pub spec fn Stop.fits(self, puzzle: Puzzle) -> Bool {
-  row = @row(puzzle)
+  (row, column) = as_swept(puzzle, @position)
   0 <= row <= last_row(puzzle)
     and @column <= last_column(puzzle)
-    and @column == (if heading(puzzle) == :across { @position.column } else { @position.row })
+    and @column == column
     and (every square: Square {
       @choices.has(square) == allows(mark_at(puzzle, row, @column), square)
     })
@@ -73,7 +76,7 @@ spec fn are_rooms_from(
     and found.rows.size == puzzle.marks.rows.size
     and every row in 0..found.rows.size {
       every column in 0..found.width {
-        (line, index) = if direction == :across { (row, column) } else { (column, row) }
+        (line, index) = direction.orient(row, column)
         beyond = puzzle.marks.along(direction, line, index + found.rows[row][column] + 1)
         (row, column) < (first_row, first_column) or not allows(beyond else :picture, :letter)
       }
@@ -87,13 +90,6 @@ pub proof fn visits(stops: [Stop], puzzle: Puzzle, row: Int, column: Int) {
   claim 0 <= stop_index < stops.size
     and stops[stop_index].row(puzzle) == row
     and stops[stop_index].column == column
-}
-
-pub proof fn visits_once(stops: [Stop], puzzle: Puzzle) {
-  require is_route(stops, puzzle)
-  claim every later in 0..stops.size {
-    every earlier in 0..later { stops[earlier].position != stops[later].position }
-  }
 }
 
 pub spec fn are_leg_starts(starts: [Size], stops: [Stop]) -> Bool {

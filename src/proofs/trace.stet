@@ -119,12 +119,7 @@ proof fn Trace.touches(self, earlier: Int, later: Int) {
 
 spec fn Trace.stop_index_of(self, at: Position) -> Int {
   opaque
-  (row, column) = if heading(@puzzle) == :across {
-    (at.row, at.column)
-  } else {
-    (at.column, at.row)
-  }
-
+  (row, column) = route.as_swept(@puzzle, at)
   route.stop_index_at(@puzzle, row, column)
 }
 
@@ -132,12 +127,7 @@ proof fn Trace.visits(self, at: Position) {
   require @is_valid(), areas.is_letter(@squares, at)
   claim @position(@stop_index_of(at)) == at and @is_letter(@stop_index_of(at))
 
-  (row, column) = if heading(@puzzle) == :across {
-    (at.row, at.column)
-  } else {
-    (at.column, at.row)
-  }
-
+  (row, column) = route.as_swept(@puzzle, at)
   route.visits(@stops, @puzzle, row, column)
 }
 
