@@ -5,7 +5,7 @@ fn with_tool(scene: fn()) {
   scenarios.run(main, autostart: false, files: [("strip", ".......\n")], scene)
 }
 
-fn refusal(message: Str) -> CommandResult {
+fn mistake(message: Str) -> CommandResult {
   CommandResult { exit_code: 2, stderr: "layouts: {message}\n" }
 }
 
@@ -33,22 +33,22 @@ test "it shows as many samples as were asked for, or all that there are" with sc
 
 test "a puzzle with no layout exits with 1" with scenarios {
   with_tool(() => {
-    stdout = "Legal layouts: 0\nEvery attempt has broken a rule or a limit by the end of column 2. "
-      + "Look first near row 1.\n"
-    expect run_command("", input: "..") == CommandResult { exit_code: 1, stdout }
+    expect run_command("", input: "..") == no_layout(
+      "Every attempt has broken a rule or a limit by the end of column 2. Look first near row 1."
+    )
   })
 }
 
 test "a puzzle that can't be read exits with 2" with scenarios {
   with_tool(() => {
     write_file("latin1", [u8(0xc5)])
-    expect run_command("latin1") == refusal("the puzzle isn't UTF-8 text")
-    expect run_command("x") == refusal("\"x\": no such file or folder")
-    expect run_command("", input: "") == refusal("the puzzle has no grid")
+    expect run_command("latin1") == mistake("the puzzle isn't UTF-8 text")
+    expect run_command("x") == mistake("\"x\": no such file or folder")
+    expect run_command("", input: "") == mistake("the puzzle has no grid")
     expect run_command("", input: "...#\nacross 1 2 SOL")
-      == refusal("line 2: this answer runs into the picture")
+      == mistake("line 2: this answer runs into the picture")
     expect run_command("-n 1", input: "##...\n.....\nmax-areas 0\n")
-      == refusal("line 3: max-areas takes a whole number, 1 or more")
+      == mistake("line 3: max-areas takes a whole number, 1 or more")
   })
 }
 
@@ -173,83 +173,83 @@ test "a mistake is reported ahead of an earlier answer of the wrong length" with
   with_tool(() => {
     input = "length 4..\nacross 2 2 SOL\ndown 2 3 HAV\n" + ".....\n".repeat(5)
     expect run_command("", input: input)
-      == refusal("line 3: this answer crosses another answer at a different letter")
+      == mistake("line 3: this answer crosses another answer at a different letter")
   })
 }
 
+const small_report = """
+  Legal layouts: 7
+
+  Forced squares: 8 of 18 open
+     1  2  3  4  5
+  1  #  # [?] .  .
+  2 [?] .  .  .  .
+  3  .  . [_][_][_]
+  4  .  . [_][_][_]
+
+  Clue squares  Layouts
+             6        2
+             7        3
+             8        2
+
+  Sample 1: 6 clue squares, 3 letters in only one word, 2 separate areas
+     1  2  3  4  5
+  1  #  #  v  v  v
+  2  +  _  _  _  _
+  3  _  >  _  _  _
+  4  _  >  _  _  _
+
+  Sample 2: 6 clue squares, 5 letters in only one word, 3 separate areas
+     1  2  3  4  5
+  1  #  #  +  _  _
+  2  +  _  _  v  v
+  3  _  >  _  _  _
+  4  _  >  _  _  _
+
+  # picture  _ letter  ? clue square  [ ] forced  . undecided
+  > clue across  v clue down  + both clues
+
+  """
+
 test "separate areas are allowed, and a sample says that it has them" with scenarios {
-  expected = """
-    Legal layouts: 7
-
-    Forced squares: 8 of 18 open
-       1  2  3  4  5
-    1  #  # [?] .  .
-    2 [?] .  .  .  .
-    3  .  . [_][_][_]
-    4  .  . [_][_][_]
-
-    Clue squares  Layouts
-               6        2
-               7        3
-               8        2
-
-    Sample 1: 6 clue squares, 3 letters in only one word, 2 separate areas
-       1  2  3  4  5
-    1  #  #  v  v  v
-    2  +  _  _  _  _
-    3  _  >  _  _  _
-    4  _  >  _  _  _
-
-    Sample 2: 6 clue squares, 5 letters in only one word, 3 separate areas
-       1  2  3  4  5
-    1  #  #  +  _  _
-    2  +  _  _  v  v
-    3  _  >  _  _  _
-    4  _  >  _  _  _
-
-    # picture  _ letter  ? clue square  [ ] forced  . undecided
-    > clue across  v clue down  + both clues
-
-    """
-
-  expect_report("-n 2", small_grid, expected)
+  expect_report("-n 2", small_grid, small_report)
 }
 
+const connected_report = """
+  Legal layouts: 2
+
+  Forced squares: 17 of 18 open
+     1  2  3  4  5
+  1  #  # [?][?][?]
+  2 [?][?] . [_][_]
+  3 [?][_][_][_][_]
+  4 [?][_][_][_][_]
+
+  Clue squares  Layouts
+             7        1
+             8        1
+
+  Sample 1: 7 clue squares, 0 letters in only one word
+     1  2  3  4  5
+  1  #  #  v  v  v
+  2  ?  +  _  _  _
+  3  >  _  _  _  _
+  4  >  _  _  _  _
+
+  Sample 2: 8 clue squares, 0 letters in only one word
+     1  2  3  4  5
+  1  #  #  ?  v  v
+  2  ?  v  +  _  _
+  3  >  _  _  _  _
+  4  >  _  _  _  _
+
+  # picture  _ letter  ? clue square  [ ] forced  . undecided
+  > clue across  v clue down  + both clues
+
+  """
+
 test "with max-areas 1, the report is about the layouts that hang together" with scenarios {
-  expected = """
-    Legal layouts: 2
-
-    Forced squares: 17 of 18 open
-       1  2  3  4  5
-    1  #  # [?][?][?]
-    2 [?][?] . [_][_]
-    3 [?][_][_][_][_]
-    4 [?][_][_][_][_]
-
-    Clue squares  Layouts
-               7        1
-               8        1
-
-    Sample 1: 7 clue squares, 0 letters in only one word
-       1  2  3  4  5
-    1  #  #  v  v  v
-    2  ?  +  _  _  _
-    3  >  _  _  _  _
-    4  >  _  _  _  _
-
-    Sample 2: 8 clue squares, 0 letters in only one word
-       1  2  3  4  5
-    1  #  #  ?  v  v
-    2  ?  v  +  _  _
-    3  >  _  _  _  _
-    4  >  _  _  _  _
-
-    # picture  _ letter  ? clue square  [ ] forced  . undecided
-    > clue across  v clue down  + both clues
-
-    """
-
-  expect_report("-n 2", "max-areas 1\n{small_grid}", expected)
+  expect_report("-n 2", "max-areas 1\n{small_grid}", connected_report)
 }
 
 test "a sample says that it has separate areas even if the limit allows them" with scenarios {
@@ -283,21 +283,20 @@ test "a sample says that it has separate areas even if the limit allows them" wi
   expect_report("-n 1", "max-areas 2\n{small_grid}", expected)
 }
 
+const three_areas = "max-areas 1\ndown 3 1 ÖL\nacross 1 4 ÅR\n{small_grid}"
+
 test "if max-areas leaves no layout, the report gives the fewest areas" with scenarios {
   with_tool(() => {
-    stdout = "Legal layouts: 0\n"
-      + "The letters fall into at least 3 separate areas, and max-areas is 1.\n"
-    expect run_command("-n 1", input: "max-areas 1\ndown 3 1 ÖL\nacross 1 4 ÅR\n{small_grid}")
-      == CommandResult { exit_code: 1, stdout }
+    expect run_command("-n 1", input: three_areas)
+      == no_layout("The letters fall into at least 3 separate areas, and max-areas is 1.")
   })
 }
 
 test "max-areas isn't blamed if there's no layout without it" with scenarios {
   with_tool(() => {
-    stdout = "Legal layouts: 0\n"
-      + "The words can be laid out, but not within the limits on clue squares and singles.\n"
+    cause = "The words can be laid out, but not within the limits on clue squares and singles."
     expect run_command("-n 1", input: "clues 11..\nmax-areas 1\n...#...\n...#...\n...#...\n")
-      == CommandResult { exit_code: 1, stdout }
+      == no_layout(cause)
   })
 }
 
@@ -316,10 +315,7 @@ test "if clues allows too few clue squares, the report says how many it takes" w
     ("clues 0..0\n#....\n", "A layout needs at least 1 clue square, and clues allows at most 0."),
   )
 
-  with_tool(() => {
-    expect run_command("", input: input)
-      == CommandResult { exit_code: 1, stdout: "Legal layouts: 0\n{cause}\n" }
-  })
+  with_tool(() => { expect run_command("", input: input) == no_layout(cause) })
 }
 
 const midsummer = "length 2..6\nclues 0..19\nmax-singles 4\nacross 6 2 SOMMAR\n"
@@ -356,74 +352,17 @@ test "--square says which way a square leans" with scenarios {
   expect_report("--square 7,1 -n 0", midsummer, expected)
 }
 
+// Returns the report with this line under its total.
+fn with_line(report: Str, line: Str) -> Text { report.replace("\n\nForced", "\n{line}\n\nForced") }
+
 test "--square says so if the square is forced" with scenarios {
-  expected = """
-    Legal layouts: 7
-    Row 3, column 3 is a letter in 100% of them, so it's forced.
-
-    Forced squares: 8 of 18 open
-       1  2  3  4  5
-    1  #  # [?] .  .
-    2 [?] .  .  .  .
-    3  .  . [_][_][_]
-    4  .  . [_][_][_]
-
-    Clue squares  Layouts
-               6        2
-               7        3
-               8        2
-
-    Sample 1: 6 clue squares, 3 letters in only one word, 2 separate areas
-       1  2  3  4  5
-    1  #  #  v  v  v
-    2  +  _  _  _  _
-    3  _  >  _  _  _
-    4  _  >  _  _  _
-
-    # picture  _ letter  ? clue square  [ ] forced  . undecided
-    > clue across  v clue down  + both clues
-
-    """
-
-  expect_report("--square 3,3 -n 1", small_grid, expected)
+  line = "Row 3, column 3 is a letter in 100% of them, so it's forced."
+  expect_report("--square 3,3 -n 2", small_grid, with_line(small_report, line))
 }
 
 test "--square keeps to max-areas, and names the clue square in a tie" with scenarios {
-  expected = """
-    Legal layouts: 2
-    Row 2, column 3 is a clue square in 50% of them.
-
-    Forced squares: 17 of 18 open
-       1  2  3  4  5
-    1  #  # [?][?][?]
-    2 [?][?] . [_][_]
-    3 [?][_][_][_][_]
-    4 [?][_][_][_][_]
-
-    Clue squares  Layouts
-               7        1
-               8        1
-
-    Sample 1: 7 clue squares, 0 letters in only one word
-       1  2  3  4  5
-    1  #  #  v  v  v
-    2  ?  +  _  _  _
-    3  >  _  _  _  _
-    4  >  _  _  _  _
-
-    Sample 2: 8 clue squares, 0 letters in only one word
-       1  2  3  4  5
-    1  #  #  ?  v  v
-    2  ?  v  +  _  _
-    3  >  _  _  _  _
-    4  >  _  _  _  _
-
-    # picture  _ letter  ? clue square  [ ] forced  . undecided
-    > clue across  v clue down  + both clues
-
-    """
-
-  expect_report("--square 2,3 -n 2", "max-areas 1\n{small_grid}", expected)
+  line = "Row 2, column 3 is a clue square in 50% of them."
+  expect_report("--square 2,3 -n 2", "max-areas 1\n{small_grid}", with_line(connected_report, line))
 }
 
 test "--square rounds a half percent up" with scenarios {
@@ -495,18 +434,14 @@ test "--square says over 99% if the share rounds to 100%, but some layouts diffe
 
 test "with no layout, --square adds no line" with scenarios {
   with_tool(() => {
-    stdout = "Legal layouts: 0\n"
-      + "The letters fall into at least 3 separate areas, and max-areas is 1.\n"
-    expect run_command(
-      "--square 3,4",
-      input: "max-areas 1\ndown 3 1 ÖL\nacross 1 4 ÅR\n{small_grid}",
-    ) == CommandResult { exit_code: 1, stdout }
+    expect run_command("--square 3,4", input: three_areas)
+      == no_layout("The letters fall into at least 3 separate areas, and max-areas is 1.")
     expect run_command("--square 1,1", input: "..") == run_command("", input: "..")
   })
 }
 
 fn not_open(problem: Str) -> CommandResult {
-  refusal("--square takes an open square, and {problem}")
+  mistake("--square takes an open square, and {problem}")
 }
 
 test "--square only takes an open square, whether or not there's a layout" with scenarios {
@@ -551,7 +486,7 @@ test "--square takes two whole numbers with a comma between them" with scenarios
       "1,{"9".repeat(30)}",
     ] {
       expect run_command("strip --square={value}")
-        == refusal("--square must be a row and a column of the grid, such as 7,1 (see --help)")
+        == mistake("--square must be a row and a column of the grid, such as 7,1 (see --help)")
     }
   })
 }
