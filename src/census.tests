@@ -6,11 +6,8 @@ fn census_of(text: Str) -> Census { Census.of(Diagram(puzzle_of(text))) }
 
 fn expected_census(layouts: [Found]) -> Census {
   var expected = Census { by_clues: [], agreed: Map() }
-  for clues in 0..99 {
-    count = layouts.count(found => found.clues == clues)
-    if count > 0 {
-      expected.by_clues.push(Subtotal { clues, layouts: Nat.from_u64(u64(count)) })
-    }
+  for clues, group in layouts.map(found => found.clues).sorted().group_by(count => count) {
+    expected.by_clues.push(Subtotal { clues, layouts: Nat.from_u64(u64(group.size)) })
   }
 
   first = layouts.first() else return expected
@@ -37,12 +34,7 @@ test "they're the model's under a limit on areas" (seed: Int) {
 
 test "swapping rows and columns, or adding picture all round, changes neither" (seed: Int) {
   var rng = random.new(seed)
-  case = if each(false, true) {
-    model.random_case_with_areas(seed)
-  } else {
-    model.random_case(seed)
-  }
-
+  case = model.each_random_case(seed)
   (top, left) = (rng.below(9), rng.below(9))
   plain = census_of(case.file())
   swapped = census_of(case.swapped().file())

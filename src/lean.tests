@@ -45,12 +45,7 @@ test "one layout makes the difference, however many there are" {
 }
 
 test "each open square leans as it does in the model's layouts" (seed: Int) {
-  case = if each(false, true) {
-    model.random_case_with_areas(seed)
-  } else {
-    model.random_case(seed)
-  }
-
+  case = model.each_random_case(seed)
   layouts = case.layouts()
   if layouts.is_empty() { return }
 

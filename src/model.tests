@@ -2,16 +2,19 @@
 // on text, and calls none of the program's code.
 import random
 
-// `marks` has a text for each row. A limit of 99 is left out of the puzzle's file.
+// A limit that every layout keeps. It's left out of the puzzle's file.
+pub const no_limit = Int.max_value()
+
+// `marks` has a text for each row.
 pub data Case {
   marks: List<Text>,
   answers: List<Fixed> = [],
   shortest: Int = 2,
-  longest: Int = 99,
+  longest: Int = no_limit,
   fewest_clues: Int = 0,
-  most_clues: Int = 99,
-  most_singles: Int = 99,
-  most_areas: Int = 99,
+  most_clues: Int = no_limit,
+  most_singles: Int = no_limit,
+  most_areas: Int = no_limit,
   allows_empty_clues: Bool = false,
 }
 
@@ -49,8 +52,8 @@ pub fn Case.file(self) -> Text {
   var lines = @marks + @answers.map(answer => answer.line())
   lines.push("length {@shortest}..{limit_text(@longest)}")
   lines.push("clues {@fewest_clues}..{limit_text(@most_clues)}")
-  if @most_singles != 99 { lines.push("max-singles {@most_singles}") }
-  if @most_areas != 99 { lines.push("max-areas {@most_areas}") }
+  if @most_singles != no_limit { lines.push("max-singles {@most_singles}") }
+  if @most_areas != no_limit { lines.push("max-areas {@most_areas}") }
   if @allows_empty_clues { lines.push("empty-clues anywhere") }
   lines.join("\n")
 }
@@ -75,7 +78,7 @@ pub fn Case.framed(self, top: Size, left: Size, bottom: Size, right: Size) -> Ca
 }
 
 fn limit_text(limit: Int) -> Text {
-  if limit == 99 { "" } else { "{limit}" }
+  if limit == no_limit { "" } else { "{limit}" }
 }
 
 pub fn Case.layouts(self) -> List<Found> {
@@ -292,6 +295,11 @@ pub fn random_case_with_areas(seed: Int) -> Case {
   case
 }
 
+// A test that calls this runs twice for each seed: without a limit on areas, and with one.
+pub fn each_random_case(seed: Int) -> Case {
+  if each(false, true) { random_case_with_areas(seed) } else { random_case(seed) }
+}
+
 // Makes a puzzle from a legal layout, by changing one square and opening those nearest to it. It
 // usually has no layout, and its attempts fail in several places.
 pub fn spoiled_case(seed: Int) -> Case? {
@@ -392,6 +400,6 @@ test "many limits on areas rule out some layouts and not others" {
   set_time_limit(120s)
   drawn = List.filled_by(100, seed => random_case_with_areas(seed))
   expect drawn.count(
-    case => 0 < case.layouts().size < Case { ..case, most_areas: 99 }.layouts().size
+    case => 0 < case.layouts().size < Case { ..case, most_areas: no_limit }.layouts().size
   ) >= 20
 }

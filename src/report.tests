@@ -163,12 +163,7 @@ test "the report shows the model's totals and forced squares, and the answers' l
 }
 
 test "the independent counter agrees on the model's puzzles" (seed: Int) {
-  case = if each(false, true) {
-    model.random_case_with_areas(seed)
-  } else {
-    model.random_case(seed)
-  }
-
+  case = model.each_random_case(seed)
   written = case.file()
   expect recount.gist(report_on(written)) == recount.expected_gist(written)
 }

@@ -1,5 +1,5 @@
 import ./helpers { puzzle_of }
-import ./model { Case }
+import ./model { Case, no_limit }
 
 fn report_on(written: Str, sample_count: Size) -> Text {
   findings(puzzle_of(written), sample_count).text()
@@ -38,7 +38,7 @@ test "clues is blamed exactly if its top is below the model's fewest clue square
     model.random_case_with_areas(seed)
   }
 
-  loose = Case { ..case, fewest_clues: 0, most_clues: 99, most_areas: 99 }
+  loose = Case { ..case, fewest_clues: 0, most_clues: no_limit, most_areas: no_limit }
   needed = loose.layouts().map(found => found.clues).min()
   for most_clues in 0..=(needed else 10) + 1 {
     limited = Case { ..case, fewest_clues: min(case.fewest_clues, most_clues), most_clues }
