@@ -27,12 +27,12 @@ test "the totals and the agreed squares are the model's" (seed: Int) {
   expect census_of(case.file()) == expected_census(case.layouts())
 }
 
-test "they're the model's under a limit on areas" (seed: Int) {
+test "the totals and the agreed squares are the model's under a limit on areas" (seed: Int) {
   case = model.random_case_with_areas(seed)
   expect census_of(case.file()) == expected_census(case.layouts())
 }
 
-test "swapping rows and columns, or adding picture all round, changes neither" (seed: Int) {
+test "swapping rows and columns, or adding picture all round, keeps the census" (seed: Int) {
   var rng = random.new(seed)
   case = model.each_random_case(seed)
   (top, left) = (rng.below(9), rng.below(9))
@@ -49,7 +49,7 @@ test "swapping rows and columns, or adding picture all round, changes neither" (
   }
 }
 
-test "they're the model's under every combination of limits" {
+test "the totals and the agreed squares are the model's under every combination of limits" {
   set_time_limit(120s)
   open = Case { marks: ["##....", "##....", "......", "......", "......", "......"] }
   layouts = open.layouts()
@@ -69,7 +69,7 @@ test "they're the model's under every combination of limits" {
   }
 }
 
-test "they're the model's with any two answers, and no answers that have a layout are refused" {
+test "the census is the model's with any two answers, and none that have a layout are refused" {
   set_time_limit(120s)
   open = Case { marks: ["#.....", "......", "....._"], allows_empty_clues: each(false, true) }
   var answers = List<Fixed>()
@@ -105,7 +105,7 @@ test "a long strip's count is exact, far beyond 64 bits" {
 
 // Each word of a strip is an area. After two letters and a clue square for each of k words, the
 // other squares can be shared out among them in C(size - 2k - 1, k - 1) ways.
-test "it's exact under a limit on areas too" {
+test "a long strip's count is exact under a limit on areas" {
   var expected = Nat.zero()
   for size in [199, 200] {
     for words in 1..=25 {

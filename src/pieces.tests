@@ -25,14 +25,14 @@ fn expect_exact_limit(letters: [Bool], width: Size) {
   expect count == 0 or not accepts(squares, stops, count - 1)
 }
 
-test "the limit is exact for every pattern of letters in a small grid" {
+test "the limit on areas is exact for every pattern of letters in a small grid" {
   width = each(1, 3, 4)
   for bits in 0..1 << 12 {
     expect_exact_limit(List.filled_by(12, at => (bits >> at) % 2 == 1), width)
   }
 }
 
-test "and for larger patterns, which have rings and winding arms" (seed: Int) {
+test "the limit on areas is exact for large patterns, with rings and winding arms" (seed: Int) {
   var rng = random.new(seed)
   expect_exact_limit(List.filled_by(120, _ => rng.chance(0.65)), each(8, 12))
 }

@@ -186,7 +186,7 @@ fn medium_case(seed: Int) -> Case {
   case
 }
 
-test "and on puzzles that are too large for the model" {
+test "the independent counter agrees on puzzles that are too large for the model" {
   set_time_limit(120s)
   var telling = 0
   for seed in 0..30 {
@@ -199,7 +199,7 @@ test "and on puzzles that are too large for the model" {
   expect telling >= 10
 }
 
-test "and on such puzzles, limited to as many areas as their best layout has" {
+test "the independent counter agrees on larger puzzles, limited to their best layout's areas" {
   set_time_limit(120s)
   var telling = 0
   for seed in 0..40 {

@@ -13,7 +13,9 @@ test "enough samples are all of the model's layouts, once each and best first" (
   expect_all_samples(model.random_case(seed))
 }
 
-test "so they are under a limit on areas" (seed: Int) {
+test "under a limit on areas, enough samples are all of the model's layouts, best first" (
+  seed: Int,
+) {
   expect_all_samples(model.random_case_with_areas(seed))
 }
 

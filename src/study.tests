@@ -21,7 +21,7 @@ test "the first answer in the file that's too long or too short is named" {
     == "Legal layouts: 0\n{first} has {first.char_count()} letters, which isn't an allowed length.\n"
 }
 
-test "every limit below the model's fewest areas is told that number" (seed: Int) {
+test "a max-areas below the model's fewest areas is blamed, with that number" (seed: Int) {
   case = model.random_case(seed)
   fewest = case.layouts().map(found => found.areas).min() else return
   for most_areas in 1..fewest {
@@ -53,7 +53,7 @@ test "clues is blamed exactly if its top is below the model's fewest clue square
   }
 }
 
-test "with no layout either way, the report is what it would be without the limit" (seed: Int) {
+test "max-areas doesn't change the report if there's no layout without it either" (seed: Int) {
   case = model.spoiled_case(seed) else return
   if not case.layouts().is_empty() { return }
 
