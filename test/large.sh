@@ -1,23 +1,13 @@
 #!/bin/sh
 # Runs the built program, $PROGRAM, on puzzles of a real size.
 set -eu
-
 tests=$(dirname "$0")
+. "$tests/helpers.sh"
 
 # Runs the program with its report going to the file out. It checks each sample by itself.
 run_with_samples() {
-  "$PROGRAM" "$1" --samples 200 > out || { echo "$1: exit code $?"; exit 1; }
-  [ "$(grep -c '^Sample' out)" = 200 ] || { echo "$1: expected 200 samples"; exit 1; }
-}
-
-expect_total() {
-  run_with_samples "$1"
-  [ "$(head -n 1 out)" = "Legal layouts: $2" ] || { echo "$1: $(head -n 1 out), not $2"; exit 1; }
-}
-
-# rows COUNT ROW
-rows() {
-  for _ in $(seq "$1"); do echo "$2"; done
+  expect_exit 0 "$PROGRAM" "$1" --samples 200
+  [ "$(grep -c '^Sample' out)" = 200 ] || fail "$1: expected 200 samples"
 }
 
 # The expected totals, forced squares and subtotals come from an independent counter, by way of
@@ -31,11 +21,13 @@ done
 # A square grid and its mirror image in the diagonal have to agree.
 { echo 'length 2..6'; echo 'max-singles 12'; rows 3 '#####....'; rows 6 .........; } > wide_picture
 { echo 'length 2..6'; echo 'max-singles 12'; rows 5 '###......'; rows 4 .........; } > tall_picture
-"$PROGRAM" wide_picture > mirrored
-expect_total tall_picture "$(sed -n 's/^Legal layouts: //p' mirrored)"
+expect_exit 0 "$PROGRAM" wide_picture
+total=$(sed -n 's/^Legal layouts: //p' out)
+run_with_samples tall_picture
+expect_total "$total"
 
 # A wide puzzle with every kind of limit, and the whole report on one of its squares.
-"$PROGRAM" "$tests/large/archipelago_connected.txt" --square 5,17 -n 0 > out
+expect_exit 0 "$PROGRAM" "$tests/large/archipelago_connected.txt" --square 5,17 -n 0
 diff -u - out << 'END'
 Legal layouts: 2,368,919
 Row 5, column 17 is a letter in 98% of them.

@@ -1,15 +1,11 @@
 #!/bin/sh
 # Runs the built program, $PROGRAM, on pages whose open squares are all in a few neighbouring rows.
 set -eu
-
-# rows COUNT ROW
-rows() {
-  for _ in $(seq "$1"); do echo "$2"; done
-}
+. "$(dirname "$0")/helpers.sh"
 
 # Compares the report on a grid with standard input.
 expect_report() {
-  { echo 'length 2..8'; cat "$1"; } | "$PROGRAM" -n 0 --memory 200 > out
+  { echo 'length 2..8'; cat "$1"; } | expect_exit 0 "$PROGRAM" -n 0 --memory 200
   diff -u - out
 }
 
@@ -175,5 +171,5 @@ END
 
 # The strip alone needs about 40 MB, and a page that's eleven times as tall about twice that.
 { echo 'length 2..8'; rows 40 $picture; rows 6 $open; rows 20 $picture; } > tall_page
-"$PROGRAM" tall_page --memory 100 > out
-grep -qx 'Legal layouts: 2,072,155,094' out
+expect_exit 0 "$PROGRAM" tall_page --memory 100
+expect_total 2,072,155,094
