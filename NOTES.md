@@ -40,7 +40,8 @@
   user fixed it.
 - Only open squares are marked forced. An answer's letters, and the clue squares at both of its ends,
   are shown as fixed.
-- Where samples tie, which are shown depends on whether the sweep goes by rows or by columns. So
-  marking a square, or adding picture, may change them.
+- The sweep goes by the grid's shorter lines, unless the longer ones are clearly cheaper. Its
+  direction decides which of several tied samples are shown, and whether the hint names a row or a
+  column first. So marking a square, or adding picture, may change both.
 - Which way a square leans goes by the exact counts, so a letter can lead with a share that rounds
   to 50%.

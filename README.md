@@ -202,9 +202,7 @@ The proofs cover working out the numbers and each square's symbol, for any puzzl
 has enough memory and finishes. **Reading the puzzle and printing the report are only tested.** That
 includes putting each number and symbol in the right place, with the right words beside it.
 
-A *legal* layout keeps all the rules and limits under "Writing a puzzle", including `max-areas`.
-
-**Proved.**
+**These are proved.**
 - Every legal layout is counted exactly once, under its number of clue squares, and nothing else is.
   So the total is 0 only if there's no legal layout.
 - An open square is marked forced if all the legal layouts agree on it, and otherwise gets a dot.
@@ -227,22 +225,22 @@ A *legal* layout keeps all the rules and limits under "Writing a puzzle", includ
   rounding. The square is found to be forced exactly if all the legal layouts agree on it, and its
   line never ends in a bare `100% of them.`
 
-**Checked on every run,** or else the program stops with an internal error.
+**These are checked on every run,** and the program stops with an internal error if one fails.
 - Each sample is legal. The check itself is proved to pass every legal layout, and no other.
 - There are as many samples as were asked for, or as there are legal layouts if that's fewer.
 - All the layouts end the sweep in the same state, which the proof of the counts relies on.
 
-**Also only tested.**
-- Reading the options, refusing a square that isn't open, and the exit codes.
-- The two numbers in `Forced squares: 24 of 47 open`.
-- The other explanations of why there's no layout, such as the hint on where to look.
-- That `max-areas` doesn't change the report of a puzzle that has no layout either way.
-- That `--square` adds no line if there's no layout, and changes nothing else in the report.
-- That the samples differ and come best first.
-- That swapping rows and columns, or adding picture around a puzzle, changes neither its totals nor
-  its forced squares. The proofs do hold whichever way the sweep goes.
-- That the sweep goes the cheaper way, and what it costs.
-- That a run doesn't crash, and gives up or falls back on the hint at the memory limit.
+**These are only tested.**
+- The options are read correctly, a square that isn't open is refused, and the exit code is right.
+- The two numbers in `Forced squares: 24 of 47 open` are right.
+- The two hints on why there's no layout are true.
+- `max-areas` doesn't change the report of a puzzle that has no layout either way.
+- `--square` adds no line if there's no layout, and changes nothing else in the report.
+- The samples differ, and come best first.
+- Swapping rows and columns, or adding picture around a puzzle, changes neither its totals nor its
+  forced squares. The proofs do hold whichever way the sweep goes.
+- The sweep goes the cheaper way, so a strip of open squares costs about the same on any page.
+- A run doesn't crash, and gives up or falls back on a hint at the memory limit.
 
 `Layout.keeps_promises`, in src/layout.stet, tells the prover what's legal. `stet prove` assumes
 that two functions return: `goes_by_rows`, which picks the sweep's direction, and `Frontier.after`,
@@ -256,13 +254,16 @@ The tests compare reports with two references, which share no code with the prog
   test/large/, and `slow/recount.sh` works them out again, or with `--write` saves them.
 
 ## The code
-In src/, `puzzle_file` reads a `puzzle`. `route` orders its squares and groups them into legs, each
-with one open square at most. `frontier` applies the rules to one square at a time. `diagram` joins
-the frontiers between the legs into a graph whose paths are the layouts, and `outlook` finds which
-paths can finish within the limits. `census` counts those, `samples` picks some for `layout` to
-check, and `report` writes it all out. `areas` counts a finished layout's areas, and `pieces`
-follows them for the frontier. `lean` works out which way a square leans, and `study` runs the
-sweeps that a report needs.
+In src/, `puzzle_file` reads a `puzzle`, `study` runs the sweeps that it needs, and `report` writes
+out what they found. `cause` lists the reasons for having no layout, and `lean` works out which way a
+square leans.
+
+For a sweep, `route` orders the squares and groups them into legs, each with one open square at most.
+Its first comment explains the words *stop*, *leg* and *step*. `frontier` applies the rules to one
+square at a time. `diagram` joins the frontiers between the legs into a graph whose paths are the
+layouts, and `outlook` finds which paths can finish within the limits. `census` counts those, and
+`samples` picks some for `layout` to check. `areas` counts a finished layout's areas, and `pieces`
+follows them for the frontier.
 
 The longer proofs are in src/proofs/. They show in turn that a frontier accepts just the legal
 layouts (`frontier`, `paths`, `legs`), that those match its paths one to one (`listing`), that the
@@ -271,3 +272,6 @@ layouts (`frontier`, `paths`, `legs`), that those match its paths one to one (`l
 (`areas`), that each area ends at one letter of the route (`trace`), and that the frontier finds
 those (`pieces`). For `--square`, they show that two totals are enough to tell how a square leans
 (`lean`).
+
+A change has to pass `stet prove --thorough` and `stet test --thorough --scripts`. The tests are
+beside their modules, and the scripts in test/ run the built program.
