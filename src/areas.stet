@@ -58,8 +58,6 @@ pub fn count(squares: Grid<Square>) -> Size {
   var left = copy squares, found: Size = 0
   spec var firsts: List<Position> = []
   for row in 0..squares.height() {
-    invariant is_erased_before(left, row, 0)
-
     for column in 0..squares.width {
       invariant found == firsts.size
         and are_apart(squares, firsts)

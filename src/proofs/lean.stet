@@ -35,8 +35,6 @@ proof fn describes_layouts(lean: Lean, layouts: [Layout], puzzle: Puzzle) {
   require lean.has_counts(count_with(layouts, lean.at, :clue), layouts.size)
   claim lean.describes(layouts)
 
-  prove every layout in layouts { layout.keeps_promises(puzzle) }
-
   // An open square is never picture, so the layouts with no clue square there have a letter.
   prove every layout in layouts { layout.squares.get(lean.at) is some(:clue | :letter) }
   prove count_with(layouts, lean.at, :clue) + count_with(layouts, lean.at, :letter) == layouts.size

@@ -128,6 +128,4 @@ pub proof fn finishes(swept: Pieces, trace: Trace, max_areas: Int) {
   prove every stop_index in last_row..trace.stops.size { not trace.ends_area(stop_index) } by {
     if trace.is_letter(stop_index) { trace.has_row_after(stop_index) }
   }
-
-  prove trace.ends_before(last_row) == trace.ends_before(trace.stops.size)
 }

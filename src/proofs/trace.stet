@@ -190,7 +190,7 @@ proof fn Trace.area_shares_newest(self, a: Position, b: Position) {
     }
   } by {
     @visits(at)
-    @visits(next)
+    @visits(next)  // The neighbor is a letter of the route too.
     (earlier, later) =
       (min(@stop_index_of(at), @stop_index_of(next)), max(@stop_index_of(at), @stop_index_of(next)))
 
